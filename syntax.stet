@@ -1,0 +1,111 @@
+// What a format string is made of, in terms that both styles share.
+
+import ./types { Type }
+
+pub type Style = percent | brace
+
+// A literal holds the text that's printed, so "%%" has become "%", and "{{" has become "{".
+pub type Piece = literal(Text) | placeholder(Placeholder)
+
+// Positions count from 0 in both styles, so "%1$s" and "{0}" both read `:position(0)`.
+pub type Argument = position(Size) | name(Text)
+
+Argument is Shown {
+  fn text(self) -> Text {
+    match self {
+      :position(index) => "the argument at index {index}"
+      :name(name) => "the argument \"{name}\""
+    }
+  }
+}
+
+// C's INT_MAX, above which `printf` refuses any number and Python refuses a precision.
+pub const max_number = 2_147_483_647
+
+pub type Number = Int where 0 <= it <= max_number
+
+// A width or a precision.
+pub type Amount = fixed(Number) | from_argument(Argument)
+
+pub data Placeholder {
+  source: Text,  // As it's written, such as "%2$-8.3f".
+  offset: Size,  // Where it starts in the string, in bytes.
+  argument: Argument,
+  expects: Type,
+  coercion: Coercion? = none,
+  flags: Flags = Flags {},
+  width: Amount? = none,
+  precision: Amount? = none,
+  length: Length? = none,
+  conversion: Conversion? = none,
+}
+
+// The flags that were written, whether or not they affect the conversion.
+pub data Flags {
+  align: Align? = none,
+  sign: Sign? = none,
+  is_alternate: Bool = false,
+  pads_with_zeros: Bool = false,
+  grouping: Grouping? = none,
+}
+
+pub type Align = left | right | center | after_sign
+
+// What's written before a number that isn't negative.
+pub type Sign = plus | space
+
+pub type Grouping = locale | comma | underscore
+
+// The Python function that turns the value into text before it's formatted.
+pub table Coercion | letter: Char {
+  str              | 's'
+  repr             | 'r'
+  ascii            | 'a'
+}
+
+// A `printf` length modifier. One that starts with another has to be listed before it.
+pub table Length | letters: Str {
+  char           | "hh"
+  short          | "h"
+  long_long      | "ll"
+  long           | "l"
+  intmax_t       | "j"
+  size_t         | "z"
+  ptrdiff_t      | "t"
+  long_double    | "L"
+}
+
+// The columns have each style's letter, if it has one.
+pub table Conversion | percent: Char? | brace: Char? {
+  decimal            | 'd'            | 'd'
+  unsigned           | 'u'            | none
+  binary             | none           | 'b'
+  octal              | 'o'            | 'o'
+  hex                | 'x'            | 'x'
+  hex_upper          | 'X'            | 'X'
+  fixed              | 'f'            | 'f'
+  fixed_upper        | 'F'            | 'F'
+  scientific         | 'e'            | 'e'
+  scientific_upper   | 'E'            | 'E'
+  general            | 'g'            | 'g'
+  general_upper      | 'G'            | 'G'
+  hex_float          | 'a'            | none
+  hex_float_upper    | 'A'            | none
+  percentage         | none           | '%'
+  localized          | none           | 'n'
+  character          | 'c'            | 'c'
+  text               | 's'            | 's'
+  pointer            | 'p'            | none
+  count              | 'n'            | none
+}
+
+// Whether it writes the digits of an integer.
+pub fn Conversion.is_integer(self) -> Bool {
+  self is :decimal | :unsigned | :binary | :octal | :hex | :hex_upper
+}
+
+// Whether it writes a floating-point number.
+pub fn Conversion.is_float(self) -> Bool {
+  self is :fixed | :fixed_upper | :scientific | :scientific_upper | :general | :general_upper
+    or self is :hex_float | :hex_float_upper | :percentage
+}
