@@ -1,0 +1,107 @@
+import ./errors { ParseError }
+import ./pieces
+
+fn only(source: Str) -> Placeholder {
+  [:placeholder(placeholder)] = pieces.split(source) else panic("expected one placeholder")
+  placeholder
+}
+
+fn problem(source: Str) -> Problem? {
+  _ = pieces.split(source) catch error { return error.problem }
+  none
+}
+
+fn expected_type(source: Str) -> Type { only(source).expects }
+
+test "every part of a placeholder is read" {
+  expect only("%2$-8.3f") == Placeholder {
+    source: "%2$-8.3f",
+    offset: 0,
+    argument: :position(1),
+    expects: :float(:double),
+    flags: Flags { align: :left },
+    width: :fixed(8),
+    precision: :fixed(3),
+    conversion: :fixed,
+  }
+
+  expect only("%0 +#'lld").flags
+    == Flags { sign: :plus, is_alternate: true, pads_with_zeros: true, grouping: :locale }
+  expect only("%lld").length == :long_long
+  expect only("%05d").width == :fixed(5)
+  expect only("%.f").precision == :fixed(0)
+  expect only("%(a(b)é)r").argument == :name("a(b)é")
+  expect only("%(a)a").coercion == :ascii
+}
+
+test "a width and a precision come before their value" {
+  starred = only("%*.*f")
+  expect starred.width == :from_argument(:position(0))
+  expect starred.precision == :from_argument(:position(1))
+  expect starred.argument == :position(2)
+  expect only("%1$*3$d").width == :from_argument(:position(2))
+}
+
+test "literal text is unescaped" {
+  expect pieces.split("") == []
+  expect pieces.split(`100%% {{é}}`) == [:literal(`100% {{é}}`)]
+  expect pieces.split("é%%%d%%") is [:literal("é%"), :placeholder(found), :literal("%")]
+    and found.offset == 4
+}
+
+test expected_type {
+  "%i"      => :integer(:int)
+  "%hhx"    => :integer(:int)
+  "%lu"     => :integer(:long)
+  "%llo"    => :integer(:long_long)
+  "%jd"     => :integer(:intmax_t)
+  "%zu"     => :integer(:size_t)
+  "%td"     => :integer(:ptrdiff_t)
+  "%lf"     => :float(:double)
+  "%A"      => :float(:double)
+  "%Lg"     => :float(:long_double)
+  "%c"      => :character(:int)
+  "%lc"     => :wide_character
+  "%C"      => :wide_character
+  "%s"      => :text
+  "%ls"     => :wide_text
+  "%S"      => :wide_text
+  "%p"      => :pointer
+  "%n"      => :counter(:int)
+  "%hn"     => :counter(:short)
+  "%(a)s"   => :anything
+  "%(a)ld"  => :integer(:any_size)
+  "%(a).2f" => :number
+  "%(a)c"   => :character(:any_size)
+}
+
+test problem {
+  "100%"                    => :unfinished
+  "%1$-5."                  => :unfinished
+  "%(a"                     => :unfinished
+  "%é"                      => :unknown_conversion('é')
+  "%5%"                     => :unknown_conversion('%')
+  "%r"                      => :unknown_conversion('r')
+  "%(a)p"                   => :unknown_conversion('p')
+  "%Ld"                     => :misplaced_length
+  "%hs"                     => :misplaced_length
+  "%lS"                     => :misplaced_length
+  "%(a)lld"                 => :misplaced_length
+  "%2147483647d"            => none
+  "%2147483648d"            => :number_too_large
+  "%99999999999999999999$d" => :number_too_large
+  "%0$d"                    => :position_zero
+  "%1$d %d"                 => :mixed_numbering
+  "%d %2$d"                 => :mixed_numbering
+  "%1$*d"                   => :mixed_numbering
+  "%.*1$f"                  => :mixed_numbering
+  "%1$d%%"                  => none
+  "%(a)d %d"                => :mixed_naming
+  "%(a)*d"                  => :mixed_naming
+}
+
+test "an error names its placeholder" {
+  error = ParseError { placeholder: "%-4s", offset: 9, problem: :mixed_numbering }
+  expect pieces.split("%1$d and %-4s too") fails error
+  expect "{error}" == `"%-4s" at byte 9 mixes numbered and automatically numbered arguments`
+}
