@@ -1,6 +1,7 @@
 // Why a format string is refused.
 
-import ./syntax { max_number }
+import ./syntax { Argument, max_number }
+import ./types { Type }
 
 // `placeholder` is the one at fault, as far as it could be read, and `offset` is where it starts.
 pub data ParseError { placeholder: Text, offset: Size, problem: Problem }
@@ -13,6 +14,7 @@ pub type Problem =
   | position_zero
   | mixed_numbering
   | mixed_naming
+  | incompatible_types(Argument, Type, Type)  // What was asked of it earlier, and then here.
 
 ParseError is Shown {
   fn text(self) -> Text { "\"{@placeholder}\" at byte {@offset} {@problem}" }
@@ -28,6 +30,9 @@ Problem is Shown {
       :position_zero => "asks for argument 0, but percent style counts from 1"
       :mixed_numbering => "mixes numbered and automatically numbered arguments"
       :mixed_naming => "mixes named and positional arguments, which percent style can't do"
+      :incompatible_types(argument, earlier, wanted) => {
+        "needs {argument} to be {wanted}, but it's already used as {earlier}"
+      }
     }
   }
 }

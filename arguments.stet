@@ -1,0 +1,95 @@
+// Works out the one type that each argument must have, from all the placeholders that read it.
+
+import ./errors { ParseError, Problem }
+import ./syntax { Amount, Argument, Piece, Placeholder, Style }
+import ./types { Type, Value, admits }
+
+// The arguments are in the order in which the string first reads them.
+pub type Signature = Map<Argument, Type>
+
+pub fn signature_of(pieces: [Piece], style: Style) -> Signature fails ParseError {
+  // The signature asks for all that the placeholders need, and for nothing more.
+  claim if succeeds {
+    every call: Call { matches(call, result) == suits(call, pieces, style) }
+  }
+
+  // Only a string that no call could suit is refused.
+  claim if fails {
+    every call: Call { not suits(call, pieces, style) }
+  }
+
+  var signature = Signature()
+  for done, piece in pieces {
+    invariant every call: Call {
+      matches(call, signature) == suits(call, pieces[..done], style)
+    }
+
+    :placeholder(placeholder) = piece else continue
+    add_placeholder(edit signature, placeholder, style) catch problem {
+      fail ParseError { placeholder: placeholder.source, offset: placeholder.offset, problem }
+    }
+  }
+
+  signature
+}
+
+fn add_placeholder(edit signature: Signature, placeholder: Placeholder, style: Style)
+    fails Problem {
+  claim every call: Call {
+    (succeeds and matches(call, signature))
+      == (matches(call, old signature) and suits_placeholder(call, placeholder, style))
+  }
+
+  integer = Type.integer(if style == :percent { :int } else { :any_size })
+  if placeholder.width is some(:from_argument(width)) { narrow(edit signature, width, integer) }
+  if placeholder.precision is some(:from_argument(precision)) {
+    narrow(edit signature, precision, integer)
+  }
+
+  narrow(edit signature, placeholder.argument, placeholder.expects)
+}
+
+fn narrow(edit signature: Signature, argument: Argument, wanted: Type) fails Problem {
+  claim every call: Call {
+    (succeeds and matches(call, signature))
+      == (matches(call, old signature) and supplies(call, argument, wanted))
+  }
+
+  earlier = signature.get(argument) else :anything
+  signature[argument] =
+    earlier.intersection(wanted) else fail Problem.incompatible_types(argument, earlier, wanted)
+}
+
+// The claims are written in these terms.
+
+// The values that a program passes along with a format string.
+pub type Call = Map<Argument, Value>
+
+pub spec fn supplies(call: Call, argument: Argument, expected: Type) -> Bool {
+  call.get(argument) is some(value) and admits(expected, value)
+}
+
+pub spec fn matches(call: Call, signature: Signature) -> Bool {
+  every argument, expected in signature { supplies(call, argument, expected) }
+}
+
+// Whether the call gives every placeholder all that it reads, with the right types.
+pub spec fn suits(call: Call, pieces: [Piece], style: Style) -> Bool {
+  every piece in pieces {
+    if piece is :placeholder(placeholder) { suits_placeholder(call, placeholder, style) }
+  }
+}
+
+spec fn suits_placeholder(call: Call, placeholder: Placeholder, style: Style) -> Bool {
+  supplies(call, placeholder.argument, placeholder.expects)
+    and suits_amount(call, placeholder.width, style)
+    and suits_amount(call, placeholder.precision, style)
+}
+
+spec fn suits_amount(call: Call, amount: Amount?, style: Style) -> Bool {
+  some(:from_argument(argument)) = amount else return true
+  match style {
+    :percent => supplies(call, argument, :integer(:int))
+    :brace => supplies(call, argument, :integer(:any_size))
+  }
+}

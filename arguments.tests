@@ -1,0 +1,35 @@
+import ./fmtcheck { parse }
+
+fn percent_types(source: Str) -> List<(Argument, Type)> {
+  parse(source).arguments.map((argument, expected) => (argument, expected))
+}
+
+const int = Type.integer(:int)
+
+test percent_types {
+  "no placeholders, 100%%" => []
+  "%s has %d"              => [(:position(0), :text), (:position(1), int)]
+  "%2$-8.3f"               => [(:position(1), :float(:double))]
+  "%*.*s"                  => [(:position(0), int), (:position(1), int), (:position(2), :text)]
+  "%1$d (%1$#x)"           => [(:position(0), int)]
+  "%1$*1$d"                => [(:position(0), int)]
+  "%1$d is %1$c"           => [(:position(0), :character(:int))]
+  "%(n)s %(n).1f"          => [(:name("n"), :number)]
+  "%2147483647$s"          => [(:position(2147483646), :text)]
+}
+
+test "one argument can't have incompatible types" {
+  source = each("%1$d %1$s", "%1$d %1$ld", "%1$f %1$d", "%1$s %2$*1$d", "%1$.*1$f", "%1$p %1$n")
+  expect parse(source) fails ParseError { problem: :incompatible_types(:position(0), _, _), .. }
+}
+
+test "a clash of types names the placeholder, the argument and both types" {
+  _ = parse("%1$s, %2$*1$d") catch error {
+    expect "{error}"
+      == `"%2$*1$d" at byte 6 needs the argument at index 0 to be an integer (C int), `
+        + "but it's already used as text"
+    return
+  }
+
+  expect false
+}
