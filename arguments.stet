@@ -52,8 +52,11 @@ fn add_placeholder(edit signature: Signature, placeholder: Placeholder, style: S
 fn narrow(edit signature: Signature, argument: Argument, wanted: Type) fails Problem {
   claim every call: Call {
     (succeeds and matches(call, signature))
-      == (matches(call, old signature) and supplies(call, argument, wanted))
+      == (matches(call, old signature) and can_read(call, argument, wanted))
   }
+
+  // A member can't be read unless its owner is passed.
+  if argument is :member(owner, _) and not signature.has(owner) { signature[owner] = :anything }
 
   earlier = signature.get(argument) else :anything
   signature[argument] =
@@ -80,8 +83,13 @@ pub spec fn suits(call: Call, pieces: [Piece], style: Style) -> Bool {
   }
 }
 
+spec fn can_read(call: Call, argument: Argument, expected: Type) -> Bool {
+  supplies(call, argument, expected)
+    and if argument is :member(owner, _) { call.has(owner) } else { true }
+}
+
 spec fn suits_placeholder(call: Call, placeholder: Placeholder, style: Style) -> Bool {
-  supplies(call, placeholder.argument, placeholder.expects)
+  can_read(call, placeholder.argument, placeholder.expects)
     and suits_amount(call, placeholder.width, style)
     and suits_amount(call, placeholder.precision, style)
 }
@@ -89,7 +97,7 @@ spec fn suits_placeholder(call: Call, placeholder: Placeholder, style: Style) ->
 spec fn suits_amount(call: Call, amount: Amount?, style: Style) -> Bool {
   some(:from_argument(argument)) = amount else return true
   match style {
-    :percent => supplies(call, argument, :integer(:int))
-    :brace => supplies(call, argument, :integer(:any_size))
+    :percent => can_read(call, argument, :integer(:int))
+    :brace => can_read(call, argument, :integer(:any_size))
   }
 }

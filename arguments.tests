@@ -1,7 +1,7 @@
 import ./fmtcheck { parse }
 
 fn percent_types(source: Str) -> List<(Argument, Type)> {
-  parse(source).arguments.map((argument, expected) => (argument, expected))
+  parse(source, :percent).arguments.map((argument, expected) => (argument, expected))
 }
 
 const int = Type.integer(:int)
@@ -20,11 +20,14 @@ test percent_types {
 
 test "one argument can't have incompatible types" {
   source = each("%1$d %1$s", "%1$d %1$ld", "%1$f %1$d", "%1$s %2$*1$d", "%1$.*1$f", "%1$p %1$n")
-  expect parse(source) fails ParseError { problem: :incompatible_types(:position(0), _, _), .. }
+  expect parse(source, :percent) fails ParseError {
+    problem: :incompatible_types(:position(0), _, _),
+    ..,
+  }
 }
 
 test "a clash of types names the placeholder, the argument and both types" {
-  _ = parse("%1$s, %2$*1$d") catch error {
+  _ = parse("%1$s, %2$*1$d", :percent) catch error {
     expect "{error}"
       == `"%2$*1$d" at byte 6 needs the argument at index 0 to be an integer (C int), `
         + "but it's already used as text"

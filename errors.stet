@@ -3,12 +3,18 @@
 import ./syntax { Argument, max_number }
 import ./types { Type }
 
-// `placeholder` is the one at fault, as far as it could be read, and `offset` is where it starts.
+// `placeholder` is the text of the one at fault, and `offset` is where it starts, in bytes.
 pub data ParseError { placeholder: Text, offset: Size, problem: Problem }
 
 pub type Problem =
   | unfinished
   | unknown_conversion(Char)
+  | unexpected(Char)
+  | unmatched_brace
+  | empty_member
+  | missing_precision
+  | misplaced_nesting
+  | contradictory_options
   | misplaced_length
   | number_too_large
   | position_zero
@@ -25,6 +31,12 @@ Problem is Shown {
     match self {
       :unfinished => "isn't finished"
       :unknown_conversion(letter) => "has the unknown conversion '{letter}'"
+      :unexpected(char) => "has an unexpected '{char}'"
+      :unmatched_brace => "closes nothing, and has to be doubled to be printed"
+      :empty_member => "has an empty attribute or key"
+      :missing_precision => "has no precision after its dot"
+      :misplaced_nesting => "has a nested placeholder that isn't just a width or a precision"
+      :contradictory_options => "has options that no value can be formatted with"
       :misplaced_length => "has a length modifier that its conversion doesn't take"
       :number_too_large => "has a number above {max_number}"
       :position_zero => "asks for argument 0, but percent style counts from 1"

@@ -40,11 +40,11 @@ pub type Format {
 }
   claim every call: Call { matches(call, @arguments) == suits(call, @pieces, @style) }
 
-pub fn parse(source: Str) -> Format fails ParseError {
-  claim if succeeds { result.source == source and result.style == :percent }
+pub fn parse(source: Str, style: Style) -> Format fails ParseError {
+  claim if succeeds { result.source == source and result.style == style }
 
-  pieces = split(source)
-  Format { source, style: :percent, arguments: signature_of(pieces, :percent), pieces }
+  pieces = split(source, style)
+  Format { source, style, arguments: signature_of(pieces, style), pieces }
 }
 
 pub fn Format.placeholders(self) -> List<Placeholder> {

@@ -2,12 +2,13 @@ import ./errors { ParseError }
 import ./pieces
 
 fn only(source: Str) -> Placeholder {
-  [:placeholder(placeholder)] = pieces.split(source) else panic("expected one placeholder")
+  [:placeholder(placeholder)] =
+    pieces.split(source, :percent) else panic("expected one placeholder")
   placeholder
 }
 
 fn problem(source: Str) -> Problem? {
-  _ = pieces.split(source) catch error { return error.problem }
+  _ = pieces.split(source, :percent) catch error { return error.problem }
   none
 }
 
@@ -43,9 +44,9 @@ test "a width and a precision come before their value" {
 }
 
 test "literal text is unescaped" {
-  expect pieces.split("") == []
-  expect pieces.split(`100%% {{é}}`) == [:literal(`100% {{é}}`)]
-  expect pieces.split("é%%%d%%") is [:literal("é%"), :placeholder(found), :literal("%")]
+  expect pieces.split("", :percent) == []
+  expect pieces.split(`100%% {{é}}`, :percent) == [:literal(`100% {{é}}`)]
+  expect pieces.split("é%%%d%%", :percent) is [:literal("é%"), :placeholder(found), :literal("%")]
     and found.offset == 4
 }
 
@@ -102,6 +103,6 @@ test problem {
 
 test "an error names its placeholder" {
   error = ParseError { placeholder: "%-4s", offset: 9, problem: :mixed_numbering }
-  expect pieces.split("%1$d and %-4s too") fails error
+  expect pieces.split("%1$d and %-4s too", :percent) fails error
   expect "{error}" == `"%-4s" at byte 9 mixes numbered and automatically numbered arguments`
 }

@@ -1,25 +1,36 @@
 // Splits a format string into its literal text and its placeholders.
 
 import scan
-import ./errors { ParseError, Problem }
+import ./brace
+import ./errors { ParseError }
 import ./numbering { Numbering }
 import ./percent
-import ./syntax { Piece }
+import ./syntax { Piece, Placeholder, Style }
+
+const percent_markers = ascii_set("%")
+const brace_markers = ascii_set(`{}`)
 
 // No literal in the result is empty, or next to another.
-pub fn split(source: Str) -> List<Piece> fails ParseError {
-  var scanner = scan.new(source), numbering = Numbering.new(:percent), pieces = List<Piece>()
+pub fn split(source: Str, style: Style) -> List<Piece> fails ParseError {
+  var scanner = scan.new(source), numbering = Numbering.new(style), pieces = List<Piece>()
+  markers = if style == :percent { percent_markers } else { brace_markers }
   loop {
-    literal = read_literal(edit scanner, "%")
+    literal = read_literal(edit scanner, markers)
     if not literal.is_empty() { pieces.push(:literal(literal)) }
     if scanner.is_at_end() { return pieces }
+    pieces.push(:placeholder(read_placeholder(edit scanner, edit numbering)))
+  }
+}
 
-    offset = scanner.offset()
-    placeholder = percent.read_placeholder(edit scanner, edit numbering) catch problem {
+fn read_placeholder(edit scanner: scan.Scanner, edit numbering: Numbering) -> Placeholder {
+  offset = scanner.offset()
+  match numbering.style {
+    :percent => percent.read_placeholder(edit scanner, edit numbering) catch problem {
       fail ParseError { placeholder: scanner.text_since(offset), offset, problem }
     }
-
-    pieces.push(:placeholder(placeholder))
+    :brace => brace.read_placeholder(edit scanner, edit numbering) catch problem {
+      fail ParseError { placeholder: brace.extent(scanner.text[offset..]), offset, problem }
+    }
   }
 }
 

@@ -8,13 +8,18 @@ pub type Style = percent | brace
 pub type Piece = literal(Text) | placeholder(Placeholder)
 
 // Positions count from 0 in both styles, so "%1$s" and "{0}" both read `:position(0)`.
-pub type Argument = position(Size) | name(Text)
+pub type Argument =
+  | position(Size)
+  | name(Text)
+  // Part of another. "{user.name}" reads `:member(:name("user"), ".name")`.
+  | member(Argument, Text)
 
 Argument is Shown {
   fn text(self) -> Text {
     match self {
       :position(index) => "the argument at index {index}"
       :name(name) => "the argument \"{name}\""
+      :member(owner, path) => "{path} of {owner}"
     }
   }
 }
@@ -42,8 +47,10 @@ pub data Placeholder {
 
 // The flags that were written, whether or not they affect the conversion.
 pub data Flags {
+  fill: Char? = none,
   align: Align? = none,
   sign: Sign? = none,
+  hides_negative_zero: Bool = false,
   is_alternate: Bool = false,
   pads_with_zeros: Bool = false,
   grouping: Grouping? = none,
@@ -51,8 +58,8 @@ pub data Flags {
 
 pub type Align = left | right | center | after_sign
 
-// What's written before a number that isn't negative.
-pub type Sign = plus | space
+// What's written before a number that isn't negative. With `minus`, nothing is.
+pub type Sign = plus | space | minus
 
 pub type Grouping = locale | comma | underscore
 

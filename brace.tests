@@ -1,0 +1,114 @@
+import ./errors { ParseError }
+import ./fmtcheck { parse }
+
+fn only(source: Str) -> Placeholder {
+  [:placeholder(placeholder)] = parse(source, :brace).pieces else panic("expected one placeholder")
+  placeholder
+}
+
+fn problem(source: Str) -> Problem? {
+  _ = parse(source, :brace) catch error { return error.problem }
+  none
+}
+
+fn type_for(source: Str) -> Type { only(source).expects }
+
+fn types(source: Str) -> List<(Argument, Type)> {
+  parse(source, :brace).arguments.map((argument, expected) => (argument, expected))
+}
+
+test "every part of a placeholder is read" {
+  expect only(`{name:>10}`) == Placeholder {
+    source: `{name:>10}`,
+    offset: 0,
+    argument: :name("name"),
+    expects: :text_or_number,
+    flags: Flags { align: :right },
+    width: :fixed(10),
+  }
+
+  full = only(`{2:é^+z#012,.3f}`)
+  expect full.flags == Flags {
+    fill: 'é',
+    align: :center,
+    sign: :plus,
+    hides_negative_zero: true,
+    is_alternate: true,
+    grouping: :comma,
+  }
+
+  expect full.width == :fixed(12) and full.precision == :fixed(3) and full.conversion == :fixed
+  expect only(`{:<08}`).flags == Flags { align: :left, pads_with_zeros: true }
+  expect only(`{:<<8}`).flags == Flags { fill: '<', align: :left }
+  expect only(`{!r}`).coercion == :repr
+  expect only(`{١٢}`).argument == :position(12)
+  expect only(`{0[}:].b}`).argument == :member(:position(0), `[}:].b`)
+}
+
+test "literal text is unescaped" {
+  expect parse(`{{100%%}}`, :brace).pieces == [:literal(`{100%%}`)]
+  expect parse(`{{{:}<}}`, :brace).pieces is [:literal(`{`), :placeholder(_), :literal(`<}`)]
+}
+
+test type_for {
+  `{}`      => :anything
+  `{:}`     => :anything
+  `{!r:>8}` => :anything
+  `{:8}`    => :text_or_number
+  `{:.3}`   => :text_or_float
+  `{:+.3}`  => :float(:any_size)
+  `{:,}`    => :number
+  `{:.1%}`  => :number
+  `{:n}`    => :number
+  `{:_x}`   => :integer(:any_size)
+  `{:c}`    => :character(:any_size)
+  `{:05s}`  => :text
+}
+
+const integer = Type.integer(:any_size)
+
+test types {
+  `{:{}.{}f}`     => [(:position(1), integer), (:position(2), integer), (:position(0), :number)]
+  `{a} {} {a:s}`  => [(:name("a"), :text), (:position(0), :anything)]
+  `{0:d} {0:.1f}` => [(:position(0), integer)]
+  `{0:,} {0:.3}`  => [(:position(0), :float(:any_size))]
+  `{a.b:d}`       => [(:name("a"), :anything), (:member(:name("a"), ".b"), integer)]
+}
+
+test problem {
+  `{`             => :unfinished
+  `{0:{1}`        => :unfinished
+  `{a[0}`         => :unfinished
+  `a}b`           => :unmatched_brace
+  `{a{b}}`        => :unexpected('{')
+  `{!x}`          => :unexpected('x')
+  `{a[0]b}`       => :unexpected('b')
+  `{:dd}`         => :unexpected('d')
+  `{:i}`          => :unknown_conversion('i')
+  `{:%Y-%m}`      => :unexpected('Y')
+  `{a.}`          => :empty_member
+  `{a[]}`         => :empty_member
+  `{:.f}`         => :missing_precision
+  `{:{fill}>8}`   => :misplaced_nesting
+  `{:8{kind}}`    => :misplaced_nesting
+  `{:{a:{b}}}`    => :misplaced_nesting
+  `{:.2d}`        => :contradictory_options
+  `{:+s}`         => :contradictory_options
+  `{!r:d}`        => :contradictory_options
+  `{:,x}`         => :contradictory_options
+  `{2147483648}`  => :number_too_large
+  `{0} {}`        => :mixed_numbering
+  `{} {0.a}`      => :mixed_numbering
+  `{0:{}}`        => :mixed_numbering
+  `{:.{0}}`       => :mixed_numbering
+  `{a:d} {a:s}`   => :incompatible_types(:name("a"), integer, :text)
+  `{0:s} {1:{0}}` => :incompatible_types(:position(0), :text, integer)
+}
+
+test "an error quotes the whole placeholder" {
+  expect parse(`{0} and {:{}d} too`, :brace) fails ParseError {
+    placeholder: `{:{}d}`,
+    offset: 8,
+    problem: :mixed_numbering,
+  }
+}
