@@ -2,6 +2,8 @@
 
 pub module
 
+part stand_in
+
 import ./arguments { Call, matches, signature_of, suits }
 import ./errors
 import ./pieces { split }
@@ -49,4 +51,40 @@ pub fn parse(source: Str, style: Style) -> Format fails ParseError {
 
 pub fn Format.placeholders(self) -> List<Placeholder> {
   @pieces.filter_map(piece => if piece is :placeholder(found) { found } else { none })
+}
+
+// Returns how many positional arguments a call has to pass, including any that are never read.
+pub fn Format.position_count(self) -> Int {
+  claim every argument, _ in @arguments {
+    if argument is :position(index) { index < result }
+  }
+
+  claim result == 0 or (Size.of(result - 1) is some(last) and @arguments.has(:position(last)))
+
+  var count = 0
+  for argument, _ in @arguments {
+    if argument is :position(index) { count = max(count, index + 1) }
+  }
+
+  count
+}
+
+// Returns the first position that isn't read though a later one is, such as 0 for "%2$s". Python
+// and Java allow that, but in C it's undefined, since `printf` can't tell what to step over.
+pub fn Format.first_gap(self) -> Size? {
+  claim if result is some(gap) { has_gap_at(self, gap) }
+  claim every index: Size {
+    if has_gap_at(self, index) { result is some(gap) and gap <= index }
+  }
+
+  for index in 0..@position_count() {
+    if not @arguments.has(:position(index)) { return index }
+  }
+
+  none
+}
+
+spec fn has_gap_at(format: Format, index: Size) -> Bool {
+  not format.arguments.has(:position(index))
+    and any argument, _ in format.arguments { argument is :position(later) and later > index }
 }

@@ -61,11 +61,13 @@ Type is Shown {
 
 // Whether every value of the other type is also a value of this one.
 pub fn Type.includes(self, other: Type) -> Bool {
-  claim if result {
-    every value: Value {
-      if admits(other, value) { admits(self, value) }
-    }
+  claim result == every value: Value {
+    if admits(other, value) { admits(self, value) }
   }
+
+  // If there's a value that the other type admits and this one doesn't, it's one of these two.
+  spec (one, another) = samples(other)
+  prove admits(other, one) and admits(other, another)
 
   match (self, other) {
     (:anything, _) => true
@@ -128,5 +130,23 @@ pub spec fn admits(expected: Type, value: Value) -> Bool {
     :wide_text => value is :wide_text
     :pointer => value is :pointer
     :counter(size) => value == :counter(size)
+  }
+}
+
+// Two values of a type that are as far apart as any. This shows too that no type is empty.
+spec fn samples(expected: Type) -> (Value, Value) {
+  match expected {
+    :anything => (:object, :object)
+    :text_or_number => (:text, :other_integer(:any_size))
+    :text_or_float => (:text, :float(:any_size))
+    :number => (:other_integer(:any_size), :float(:any_size))
+    :integer(size) => (:other_integer(size), :other_integer(size))
+    :character(size) => (:character_code(size), :character_code(size))
+    :float(size) => (:float(size), :float(size))
+    :text => (:text, :text)
+    :wide_character => (:wide_character, :wide_character)
+    :wide_text => (:wide_text, :wide_text)
+    :pointer => (:pointer, :pointer)
+    :counter(size) => (:counter(size), :counter(size))
   }
 }

@@ -1,0 +1,127 @@
+// Decides whether one string can be used where a program was written for another.
+
+part of fmtcheck
+
+pub type Mismatch =
+  | not_passed(Argument)  // The stand-in reads it, and the original doesn't.
+  | wrong_type(Argument, Type, Type)  // What the original takes, and then what the stand-in needs.
+  | skipped(Argument)  // A percent-style stand-in leaves it out, but reads a later one.
+  | unused(Argument)  // The stand-in leaves it out, and was asked to use every argument.
+
+Mismatch is Shown {
+  fn text(self) -> Text {
+    match self {
+      :not_passed(argument) => "it reads {argument}, which the original doesn't"
+      :wrong_type(argument, passed, needed) => {
+        "it needs {argument} to be {needed}, but the original takes {passed}"
+      }
+      :skipped(argument) =>
+        "it skips {argument}, which printf needs in order to find the later ones"
+      :unused(argument) => "it leaves out {argument}"
+    }
+  }
+}
+
+// Whether this string is safe with every call that was right for the original. It may leave
+// arguments out unless `must_use_all` is set, as Python's % needs for a tuple.
+pub fn Format.can_stand_in_for(self, original: Format, must_use_all: Bool = false) -> Bool {
+  claim if result {
+    every call: Call {
+      if suits(call, original.pieces, original.style) { suits(call, @pieces, @style) }
+    }
+  }
+
+  claim result == is_stand_in(self, original, must_use_all)
+
+  @mismatches_with(original, must_use_all).is_empty()
+}
+
+// Returns the reasons why this string can't stand in for the original.
+pub fn Format.mismatches_with(
+  self,
+  original: Format,
+  must_use_all: Bool = false,
+) -> List<Mismatch> {
+  claim result.is_empty() == is_stand_in(self, original, must_use_all)
+
+  hazards = unmet_needs(self, original) + new_gaps(self, original)
+  if must_use_all { hazards + unused_arguments(self, original) } else { hazards }
+}
+
+fn unmet_needs(stand_in: Format, original: Format) -> List<Mismatch> {
+  claim result.is_empty() == asks_no_more(stand_in, original)
+
+  var mismatches = List<Mismatch>()
+  for argument, needed in stand_in.arguments {
+    match original.arguments.get(argument) {
+      none => mismatches.push(:not_passed(argument))
+      some(passed) => if not needed.includes(passed) {
+        mismatches.push(:wrong_type(argument, passed, needed))
+      }
+    }
+  }
+
+  mismatches
+}
+
+// A gap that both strings have is no new risk, unless the original is never given to `printf`.
+fn new_gaps(stand_in: Format, original: Format) -> List<Mismatch> {
+  claim if asks_no_more(stand_in, original) { result.is_empty() == adds_no_gap(stand_in, original) }
+
+  if stand_in.style == :brace { return [] }
+  if original.style == :brace {
+    gap = stand_in.first_gap() else return []
+    return [:skipped(:position(gap))]
+  }
+
+  position_count = stand_in.position_count()
+  var mismatches = List<Mismatch>()
+  for argument, _ in original.arguments {
+    invariant mismatches.is_empty() == every done, _ in original.arguments {
+      _rest.has(done) or not (done is :position(at) and has_gap_at(stand_in, at))
+    }
+
+    if argument is :position(index)
+        and index < position_count
+        and not stand_in.arguments.has(argument) {
+      mismatches.push(:skipped(argument))
+    }
+  }
+
+  mismatches
+}
+
+fn unused_arguments(stand_in: Format, original: Format) -> List<Mismatch> {
+  claim result.is_empty() == uses_all(stand_in, original)
+
+  var mismatches = List<Mismatch>()
+  for argument, _ in original.arguments {
+    if not stand_in.arguments.has(argument) { mismatches.push(:unused(argument)) }
+  }
+
+  mismatches
+}
+
+spec fn is_stand_in(stand_in: Format, original: Format, must_use_all: Bool) -> Bool {
+  asks_no_more(stand_in, original)
+    and adds_no_gap(stand_in, original)
+    and (uses_all(stand_in, original) or not must_use_all)
+}
+
+spec fn asks_no_more(stand_in: Format, original: Format) -> Bool {
+  every argument, needed in stand_in.arguments {
+    original.arguments.get(argument) is some(passed) and needed.includes(passed)
+  }
+}
+
+spec fn adds_no_gap(stand_in: Format, original: Format) -> Bool {
+  every index: Size {
+    if stand_in.style == :percent and has_gap_at(stand_in, index) {
+      original.style == :percent and has_gap_at(original, index)
+    }
+  }
+}
+
+spec fn uses_all(stand_in: Format, original: Format) -> Bool {
+  every argument, _ in original.arguments { stand_in.arguments.has(argument) }
+}
