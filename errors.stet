@@ -1,4 +1,4 @@
-// Why a format string is refused.
+// Why a format string, or its translation, is refused.
 
 import ./syntax { Argument, max_number }
 import ./types { Type }
@@ -45,6 +45,32 @@ Problem is Shown {
       :incompatible_types(argument, earlier, wanted) => {
         "needs {argument} to be {wanted}, but it's already used as {earlier}"
       }
+    }
+  }
+}
+
+// `placeholder` is the text of the one that can't be translated, and `offset` is where it starts.
+pub data TranslationError { placeholder: Text, offset: Size, feature: Feature }
+
+// What would be lost.
+pub type Feature = conversion | length | precision | alternate_form | grouping | fill | name
+
+TranslationError is Shown {
+  fn text(self) -> Text {
+    "\"{@placeholder}\" at byte {@offset} can't be translated, since {@feature}"
+  }
+}
+
+Feature is Shown {
+  fn text(self) -> Text {
+    match self {
+      :conversion => "the other style has no such conversion"
+      :length => "its length modifier stands for a C type that brace style doesn't have"
+      :precision => "brace style has no such precision for an integer or a character"
+      :alternate_form => "the styles disagree on what # does here"
+      :grouping => "the other style can't group digits in that way"
+      :fill => "the other style can't pad with that character there"
+      :name => "the other style would misread its name"
     }
   }
 }

@@ -2,12 +2,13 @@
 
 pub module
 
-part stand_in
+part stand_in, translation
 
 import ./arguments { Call, matches, signature_of, suits }
 import ./errors
-import ./pieces { split }
+import ./pieces { escape, split }
 import ./syntax
+import ./to_brace
 import ./types
 
 pub type Style = syntax.Style
@@ -30,12 +31,15 @@ pub type FloatSize = types.FloatSize
 
 pub type ParseError = errors.ParseError
 pub type Problem = errors.Problem
+pub type TranslationError = errors.TranslationError
+pub type Feature = errors.Feature
 
 // A valid format string.
 pub type Format {
   pub readonly source: Text,
   pub readonly style: Style,
   pub readonly pieces: List<Piece>,
+  pub readonly is_numbered: Bool,  // Whether positions are written out, as in "%1$s" and "{0}".
 
   // The type of each argument that's read, in the order in which they're first read.
   pub readonly arguments: Map<Argument, Type>,
@@ -45,8 +49,8 @@ pub type Format {
 pub fn parse(source: Str, style: Style) -> Format fails ParseError {
   claim if succeeds { result.source == source and result.style == style }
 
-  pieces = split(source, style)
-  Format { source, style, arguments: signature_of(pieces, style), pieces }
+  (pieces, is_numbered) = split(source, style)
+  Format { source, style, arguments: signature_of(pieces, style), pieces, is_numbered }
 }
 
 pub fn Format.placeholders(self) -> List<Placeholder> {

@@ -1,14 +1,14 @@
 import ./errors { ParseError }
-import ./pieces
+import ./fmtcheck { parse }
 
 fn only(source: Str) -> Placeholder {
   [:placeholder(placeholder)] =
-    pieces.split(source, :percent) else panic("expected one placeholder")
+    parse(source, :percent).pieces else panic("expected one placeholder")
   placeholder
 }
 
 fn problem(source: Str) -> Problem? {
-  _ = pieces.split(source, :percent) catch error { return error.problem }
+  _ = parse(source, :percent) catch error { return error.problem }
   none
 }
 
@@ -44,9 +44,9 @@ test "a width and a precision come before their value" {
 }
 
 test "literal text is unescaped" {
-  expect pieces.split("", :percent) == []
-  expect pieces.split(`100%% {{é}}`, :percent) == [:literal(`100% {{é}}`)]
-  expect pieces.split("é%%%d%%", :percent) is [:literal("é%"), :placeholder(found), :literal("%")]
+  expect parse("", :percent).pieces == []
+  expect parse(`100%% {{é}}`, :percent).pieces == [:literal(`100% {{é}}`)]
+  expect parse("é%%%d%%", :percent).pieces is [:literal("é%"), :placeholder(found), :literal("%")]
     and found.offset == 4
 }
 
@@ -103,6 +103,6 @@ test problem {
 
 test "an error names its placeholder" {
   error = ParseError { placeholder: "%-4s", offset: 9, problem: :mixed_numbering }
-  expect pieces.split("%1$d and %-4s too", :percent) fails error
+  expect parse("%1$d and %-4s too", :percent) fails error
   expect "{error}" == `"%-4s" at byte 9 mixes numbered and automatically numbered arguments`
 }

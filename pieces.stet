@@ -10,14 +10,15 @@ import ./syntax { Piece, Placeholder, Style }
 const percent_markers = ascii_set("%")
 const brace_markers = ascii_set(`{}`)
 
-// No literal in the result is empty, or next to another.
-pub fn split(source: Str, style: Style) -> List<Piece> fails ParseError {
+// Returns the pieces, and whether their positions are written out. No literal is empty, or next to
+// another.
+pub fn split(source: Str, style: Style) -> (List<Piece>, Bool) fails ParseError {
   var scanner = scan.new(source), numbering = Numbering.new(style), pieces = List<Piece>()
   markers = if style == :percent { percent_markers } else { brace_markers }
   loop {
     literal = read_literal(edit scanner, markers)
     if not literal.is_empty() { pieces.push(:literal(literal)) }
-    if scanner.is_at_end() { return pieces }
+    if scanner.is_at_end() { return (pieces, numbering.has_numbered) }
     pieces.push(:placeholder(read_placeholder(edit scanner, edit numbering)))
   }
 }
@@ -42,5 +43,13 @@ fn read_literal(edit scanner: scan.Scanner, markers: AsciiSet) -> Text {
     marker = scanner.peek() else return literal
     if not scanner.eat("{marker}{marker}") { return literal }
     literal.push_char(marker)
+  }
+}
+
+// Returns a format string that prints just this text.
+pub fn escape(text: Str, style: Style) -> Text {
+  match style {
+    :percent => text.replace("%", "%%")
+    :brace => text.replace(`{`, `{{`).replace(`}`, `}}`)
   }
 }

@@ -45,6 +45,13 @@ pub data Placeholder {
   conversion: Conversion? = none,
 }
 
+// Returns the arguments that the width and the precision come from.
+pub fn Placeholder.amount_arguments(self) -> List<Argument> {
+  [@width, @precision].filter_map(amount => {
+    if amount is some(:from_argument(argument)) { argument } else { none }
+  })
+}
+
 // The flags that were written, whether or not they affect the conversion.
 pub data Flags {
   fill: Char? = none,
@@ -58,8 +65,12 @@ pub data Flags {
 
 pub type Align = left | right | center | after_sign
 
-// What's written before a number that isn't negative. With `minus`, nothing is.
-pub type Sign = plus | space | minus
+// `symbol` is written before a number that isn't negative.
+pub table Sign | symbol: Str {
+  plus         | "+"
+  space        | " "
+  minus        | ""
+}
 
 pub type Grouping = locale | comma | underscore
 

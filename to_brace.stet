@@ -1,0 +1,118 @@
+// Writes a percent-style placeholder in brace style.
+
+import ./brace
+import ./errors { Feature }
+import ./syntax { Amount, Argument, Conversion, Number, Placeholder }
+
+pub fn write(placeholder: Placeholder, is_numbered: Bool) -> Text fails Feature {
+  conversion = placeholder.conversion else panic("percent style always has a conversion")
+  if not is_python(placeholder) { refuse_what_only_c_has(placeholder, conversion) }
+
+  options = match conversion {
+    :text | :character => text_options(placeholder, conversion)
+    else => number_options(placeholder, conversion)
+  }
+
+  // Python's "%(name)s" is "{name}", but "{name:>8}" would refuse some objects without the "!s".
+  var text = `{` + argument_text(placeholder.argument, is_numbered)
+  if placeholder.coercion is some(coercion) and (coercion != :str or not options.is_empty()) {
+    text.add("!{coercion.letter}")
+  }
+
+  if not options.is_empty() { text.add(":{options}") }
+  text + `}`
+}
+
+fn is_python(placeholder: Placeholder) -> Bool { placeholder.argument is :name(_) }
+
+// Python ignores a flag that doesn't apply. C leaves some undefined, and its libraries differ.
+fn refuse_what_only_c_has(placeholder: Placeholder, conversion: Conversion) {
+  if conversion.brace is none and conversion != :unsigned { fail Feature.conversion }
+
+  // %hd and %hhd also drop the high bits of their argument.
+  if placeholder.length is some(:char | :short | :long_double) { fail Feature.length }
+  if placeholder.expects is :wide_character | :wide_text { fail Feature.length }
+
+  // C writes "017" and "0" where Python writes "0o17" and "0x0".
+  if placeholder.flags.is_alternate and not conversion.is_float() { fail Feature.alternate_form }
+  if conversion is :text | :character and pads_with_zeros(placeholder) { fail Feature.fill }
+  if conversion == :character and placeholder.precision is not none { fail Feature.precision }
+
+  // Brace style's "n" groups by the locale too, but it would also group the zeros that pad.
+  if placeholder.flags.grouping is not none {
+    has_zeros = pads_with_zeros(placeholder) or placeholder.precision is not none
+    if conversion is not :decimal | :unsigned or has_zeros { fail Feature.grouping }
+  }
+}
+
+// "-" overrides "0", and neither means anything without a width.
+fn pads_with_zeros(placeholder: Placeholder) -> Bool {
+  placeholder.flags.pads_with_zeros
+    and placeholder.flags.align is none
+    and placeholder.width is not none
+}
+
+fn text_options(placeholder: Placeholder, conversion: Conversion) -> Text {
+  // Percent style aligns text to the right unless it's told otherwise, and brace style to the left.
+  var options = ""
+  if placeholder.width is some(width) {
+    options.add(if placeholder.flags.align == :left { "<" } else { ">" })
+    options.add(amount_text(width))
+  }
+
+  if conversion == :character { return options + "c" }
+  if placeholder.precision is some(precision) { options.add(".{amount_text(precision)}") }
+  if placeholder.coercion is none { options + "s" } else { options }
+}
+
+fn number_options(placeholder: Placeholder, conversion: Conversion) -> Text {
+  flags = placeholder.flags
+  is_signed = is_python(placeholder) or conversion == :decimal or conversion.is_float()
+  sign = if not is_signed { "" } else { flags.sign?.symbol else "" }
+  alternate = if flags.is_alternate and conversion != :decimal { "#" } else { "" }
+  letter = if flags.grouping is not none { 'n' } else { conversion.brace else 'd' }
+
+  if conversion.is_integer() and placeholder.precision is some(precision) {
+    // Whether there's a sign has to be known, since a width counts it and a precision doesn't.
+    if is_signed and sign.is_empty() and precision != :fixed(1) { fail Feature.precision }
+    prefix_size = sign.size + if alternate.is_empty() { 0 } else { "0x".size }
+    return "{sign}{alternate}0{width_for_digits(placeholder, precision, prefix_size)}{letter}"
+  }
+
+  align = if flags.align == :left and placeholder.width is not none { "<" } else { "" }
+  var options = "{align}{sign}{alternate}"
+  if pads_with_zeros(placeholder) { options.add("0") }
+  if placeholder.width is some(width) { options.add(amount_text(width)) }
+  if placeholder.precision is some(precision) { options.add(".{amount_text(precision)}") }
+  "{options}{letter}"
+}
+
+// An integer's precision is its least number of digits. Brace style can only get that by padding
+// with zeros, which leaves no way to pad with spaces as well.
+fn width_for_digits(placeholder: Placeholder, precision: Amount, prefix_size: Size) -> Number {
+  :fixed(digits) = precision else fail Feature.precision
+
+  // With a precision of 0, C prints nothing at all for zero.
+  if digits == 0 { fail Feature.precision }
+  width = Number.of(digits + prefix_size) else fail Feature.precision
+  match placeholder.width {
+    none => width
+    some(:fixed(written)) if written <= width => width
+    else => fail Feature.precision
+  }
+}
+
+fn amount_text(amount: Amount) -> Text {
+  match amount {
+    :fixed(number) => "{number}"
+    :from_argument(argument) => `{` + argument_text(argument, is_numbered: true) + `}`
+  }
+}
+
+fn argument_text(argument: Argument, is_numbered: Bool) -> Text {
+  match argument {
+    :position(index) => if is_numbered { "{index}" } else { "" }
+    :name(name) => if brace.is_name(name) { name } else { fail Feature.name }
+    :member(_, _) => panic("percent style has no members")
+  }
+}

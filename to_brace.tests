@@ -1,0 +1,60 @@
+import ./errors { TranslationError }
+import ./fmtcheck { parse }
+
+fn translated(source: Str) -> Text { parse(source, :percent).to_brace().source }
+
+fn refused(source: Str) -> Feature? {
+  _ = parse(source, :percent).to_brace() catch TranslationError(error) { return error.feature }
+  none
+}
+
+test translated {
+  `{%d%%}`                       => `{{{:d}%}}`
+  "%2$-8.3f"                     => `{1:<8.3f}`
+  "%1$s %2$i"                    => `{0:s} {1:d}`
+  "%10s|%-10.2s|%3c"             => `{:>10s}|{:<10.2s}|{:>3c}`
+  "%+08ld % #.0e"                => `{:+08d} {: #.0e}`
+  "%-05d %-d %0d"                => `{:<5d} {:d} {:d}`
+  "%+zu %+s"                     => `{:d} {:s}`
+  "%s %0*.*f"                    => `{0:s} {3:0{1}.{2}f}`
+  "%.2x %2.2u %+.3d"             => `{:02x} {:02d} {:+04d}`
+  "%.1d"                         => `{:01d}`
+  "%'12d"                        => `{:12n}`
+  "%(name)s %(name)r %(name)10s" => `{name} {name!r} {name!s:>10}`
+  "%(n)+#x %(n)05.1f %(n)+#.2o"  => `{n:+#x} {n:05.1f} {n:+#05o}`
+}
+
+test refused {
+  "%p"             => :conversion
+  "%n"             => :conversion
+  "%a"             => :conversion
+  "%hhd"           => :length
+  "%Lf"            => :length
+  "%S"             => :length
+  "%.3d"           => :precision
+  "%.0x"           => :precision
+  "%8.2x"          => :precision
+  "%.*x"           => :precision
+  "%+.2147483647d" => :precision
+  "%.2c"           => :precision
+  "%#x"            => :alternate_form
+  "%#o"            => :alternate_form
+  "%'.2f"          => :grouping
+  "%'08d"          => :grouping
+  "%05s"           => :fill
+  "%(0)s"          => :name
+  "%(a.b)s"        => :name
+  "%()s"           => :name
+}
+
+test "a refusal names its placeholder" {
+  error = TranslationError { placeholder: "%10p", offset: 6, feature: :conversion }
+  format = parse("%s at %10p", :percent)
+  expect format.to_brace() fails error
+  expect "{error}"
+    == `"%10p" at byte 6 can't be translated, since the other style has no such conversion`
+}
+
+test "a string that's in brace style already is left as it is" {
+  expect parse(`{:*^9}`, :brace).to_brace().source == `{:*^9}`
+}

@@ -1,0 +1,37 @@
+// Translates a whole string from one style to the other.
+
+part of fmtcheck
+
+// Returns a string in brace style that prints the same text from the same arguments.
+pub fn Format.to_brace(self) -> Format fails TranslationError {
+  claim if succeeds { result.style == :brace }
+
+  if @style == :brace { return self }
+  is_numbered = needs_numbers(self)
+  rewrite(self, :brace, placeholder => to_brace.write(placeholder, is_numbered))
+}
+
+// Percent style takes a width before its value and brace style after it, so automatic numbering
+// would swap the two.
+fn needs_numbers(format: Format) -> Bool {
+  format.is_numbered
+    or format.placeholders().any(placeholder => not placeholder.amount_arguments().is_empty())
+}
+
+fn rewrite(format: Format, style: Style, write: fn(Placeholder) -> Text fails Feature) -> Format {
+  var source = ""
+  for piece in format.pieces {
+    match piece {
+      :literal(text) => source.add(escape(text, style))
+      :placeholder(placeholder) => source.add(write(placeholder) catch feature {
+        fail TranslationError {
+          placeholder: placeholder.source,
+          offset: placeholder.offset,
+          feature,
+        }
+      })
+    }
+  }
+
+  parse(source, style) catch _ { panic("a translation is always a valid string") }
+}
