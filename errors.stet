@@ -53,7 +53,24 @@ Problem is Shown {
 pub data TranslationError { placeholder: Text, offset: Size, feature: Feature }
 
 // What would be lost.
-pub type Feature = conversion | length | precision | alternate_form | grouping | fill | name
+pub type Feature =
+  | conversion
+  | length
+  | precision
+  | alternate_form
+  | grouping
+  | fill
+  | alignment
+  | sign
+  | negative_zero
+  | coercion
+  | unknown_type
+  | integer_as_float
+  | name
+  | member
+  | position_with_names
+  | amount_with_names
+  | gap
 
 TranslationError is Shown {
   fn text(self) -> Text {
@@ -70,7 +87,18 @@ Feature is Shown {
       :alternate_form => "the styles disagree on what # does here"
       :grouping => "the other style can't group digits in that way"
       :fill => "the other style can't pad with that character there"
+      :alignment => "percent style can only put spaces to the left or to the right"
+      :sign => "printf writes no sign in octal or hexadecimal"
+      :negative_zero => "percent style can't hide the sign of a negative zero"
+      :coercion => "printf has no repr or ascii"
+      :unknown_type =>
+        "percent style needs a conversion, and its argument's type doesn't settle one"
+      :integer_as_float => "printf can't read one argument as both an integer and a float"
       :name => "the other style would misread its name"
+      :member => "percent style can't read an attribute or a key"
+      :position_with_names => "percent style can't have both named and positional arguments"
+      :amount_with_names => "percent style can't have both names and a width or precision argument"
+      :gap => "printf can't step over an earlier argument that's never read"
     }
   }
 }

@@ -9,6 +9,7 @@ import ./errors
 import ./pieces { escape, split }
 import ./syntax
 import ./to_brace
+import ./to_percent
 import ./types
 
 pub type Style = syntax.Style

@@ -52,6 +52,14 @@ pub fn read_placeholder(edit scanner: Scanner, edit numbering: Numbering) -> Pla
   }
 }
 
+// Whether a placeholder that's given this name would read it back as the same name.
+pub fn is_name(text: Str) -> Bool {
+  closed = "{text})"
+  var scanner = scan.new(closed)
+  _ = read_name(edit scanner) catch _ { return false }
+  scanner.is_at_end()
+}
+
 // Reads up to the parenthesis that matches one that was just read.
 fn read_name(edit scanner: Scanner) -> Text {
   var name = "", depth = 0

@@ -11,6 +11,25 @@ pub fn Format.to_brace(self) -> Format fails TranslationError {
   rewrite(self, :brace, placeholder => to_brace.write(placeholder, is_numbered))
 }
 
+// Returns a string in percent style that prints the same text from the same arguments.
+//
+// "{}" takes any value, but `printf` crashes if "%s" is given anything but text. So it's refused
+// unless `assume_text` says that every argument that could be text is.
+pub fn Format.to_percent(self, assume_text: Bool = false) -> Format fails TranslationError {
+  claim if succeeds { result.style == :percent }
+
+  if @style == :percent { return self }
+  context = to_percent.Context {
+    signature: @arguments,
+    is_numbered: needs_numbers(self),
+    has_names: @arguments.any((argument, _) => argument is :name(_)),
+    first_gap: @first_gap(),
+    assume_text,
+  }
+
+  rewrite(self, :percent, placeholder => to_percent.write(placeholder, context))
+}
+
 // Percent style takes a width before its value and brace style after it, so automatic numbering
 // would swap the two.
 fn needs_numbers(format: Format) -> Bool {

@@ -1,0 +1,127 @@
+// Writes a brace-style placeholder in percent style. A string with names becomes one for Python's
+// %, and any other becomes one for `printf`.
+
+import ./arguments { Signature }
+import ./errors { Feature }
+import ./percent
+import ./syntax { Align, Amount, Argument, Conversion, Placeholder }
+import ./types { Type }
+
+// What a placeholder's translation depends on in the rest of its string.
+pub data Context {
+  signature: read Signature,
+  is_numbered: Bool,
+  has_names: Bool,
+  first_gap: Size?,
+  assume_text: Bool,
+}
+
+pub fn write(placeholder: Placeholder, context: Context) -> Text fails Feature {
+  refuse_unreachable_arguments(placeholder, context)
+  known = context.signature.get(placeholder.argument) else panic("every argument has a type")
+  conversion = choose_conversion(placeholder, known, context)
+  letter = conversion.percent else fail Feature.conversion
+
+  // Python turns an integer into a float as needed, but `printf` reads each argument in one way.
+  if not context.has_names and conversion.is_float() and known is :integer(_) | :character(_) {
+    fail Feature.integer_as_float
+  }
+
+  var text = "%{argument_text(placeholder.argument, context)}"
+  text.add(number_flags(placeholder, conversion, context))
+  if placeholder.width is some(width) and width != :fixed(0) {
+    text.add(padding_flag(placeholder, conversion))
+    text.add(amount_text(width, context))
+  }
+
+  if placeholder.precision is some(precision) { text.add(".{amount_text(precision, context)}") }
+  text.push_char(placeholder.coercion?.letter else letter)
+  text
+}
+
+fn refuse_unreachable_arguments(placeholder: Placeholder, context: Context) {
+  amounts = placeholder.amount_arguments()
+  if context.has_names and not amounts.is_empty() { fail Feature.amount_with_names }
+  for argument in amounts + [placeholder.argument] {
+    match argument {
+      :member(_, _) => fail Feature.member
+      :name(name) => if not percent.is_name(name) { fail Feature.name }
+      :position(index) => {
+        if context.has_names { fail Feature.position_with_names }
+        if context.first_gap is some(gap) and gap < index { fail Feature.gap }
+      }
+    }
+  }
+}
+
+// `known` is what the whole string says about the argument's type.
+fn choose_conversion(placeholder: Placeholder, known: Type, context: Context) -> Conversion {
+  is_text = known == :text or (context.assume_text and known.includes(:text))
+  if placeholder.coercion is some(coercion) {
+    if context.has_names { return :text }
+    if coercion != :str { fail Feature.coercion }
+    return if is_text { :text } else { fail Feature.unknown_type }
+  }
+
+  if placeholder.conversion is some(conversion) { return conversion }
+
+  // Python's %s takes any value, and so will do unless numbers and text would be laid out apart.
+  if is_text or (context.has_names and is_same_for_every_type(placeholder)) { return :text }
+  if known is :integer(_) | :character(_) { :decimal } else { fail Feature.unknown_type }
+}
+
+// By default, a number is aligned to the right and text to the left. A precision rounds one and
+// cuts the other short.
+fn is_same_for_every_type(placeholder: Placeholder) -> Bool {
+  placeholder.expects.includes(:text_or_number)
+    and (placeholder.width is none or placeholder.flags.align is not none)
+}
+
+fn number_flags(placeholder: Placeholder, conversion: Conversion, context: Context) -> Text {
+  flags = placeholder.flags
+  if flags.grouping is not none { fail Feature.grouping }
+  if flags.hides_negative_zero { fail Feature.negative_zero }
+
+  sign = flags.sign?.symbol else ""
+  if not context.has_names and conversion is :octal | :hex | :hex_upper {
+    if not sign.is_empty() { fail Feature.sign }
+
+    // C writes "017" and "0" where Python writes "0o17" and "0x0".
+    if flags.is_alternate { fail Feature.alternate_form }
+  }
+
+  if flags.is_alternate and conversion != :decimal { "{sign}#" } else { sign }
+}
+
+fn padding_flag(placeholder: Placeholder, conversion: Conversion) -> Text {
+  flags = placeholder.flags
+  fill = flags.fill else if flags.pads_with_zeros { '0' } else { ' ' }
+  align = flags.align else default_align(placeholder, conversion)
+  match (fill, align) {
+    (' ', :left) => "-"
+    (' ', :right) => ""
+    (' ', :center | :after_sign) => fail Feature.alignment
+    ('0', :after_sign) if conversion != :character => "0"
+    else => fail Feature.fill
+  }
+}
+
+fn default_align(placeholder: Placeholder, conversion: Conversion) -> Align {
+  if conversion == :text { return :left }
+  if placeholder.flags.pads_with_zeros { :after_sign } else { :right }
+}
+
+fn amount_text(amount: Amount, context: Context) -> Text {
+  match amount {
+    :fixed(number) => "{number}"
+    :from_argument(argument) => "*{argument_text(argument, context)}"
+  }
+}
+
+fn argument_text(argument: Argument, context: Context) -> Text {
+  match argument {
+    :position(index) => if context.is_numbered { "{index + 1}$" } else { "" }
+    :name(name) => "({name})"
+    :member(_, _) => panic("members have been refused")
+  }
+}

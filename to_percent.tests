@@ -1,0 +1,77 @@
+import ./errors { TranslationError }
+import ./fmtcheck { parse }
+
+fn translated(source: Str) -> Text { parse(source, :brace).to_percent().source }
+
+fn translated_as_text(source: Str) -> Text {
+  parse(source, :brace).to_percent(assume_text: true).source
+}
+
+fn refused(source: Str) -> Feature? {
+  _ = parse(source, :brace).to_percent() catch TranslationError(error) { return error.feature }
+  none
+}
+
+test translated {
+  `{{{:d}%}}`                     => `{%d%%}`
+  `{1:<8.3f} {0:s}`               => "%2$-8.3f %1$s"
+  `{:10s}|{:>10.2s}|{:10d}|{:3c}` => "%-10s|%10.2s|%10d|%3c"
+  `{:+08d} {:0=8X} {: #.0e}`      => "%+08d %08X % #.0e"
+  `{:*^s} {:-#d} {:*<0d}`         => "%s %d %d"
+  `{:{}.{}f}`                     => "%1$*2$.*3$f"
+  `{0:5} {0:x}`                   => "%1$5d %1$x"
+  `{0!s:5} {0:s}`                 => "%1$-5s %1$s"
+  `{name:>10} {name} {f(x)!r:8}`  => "%(name)10s %(name)s %(f(x))-8r"
+  `{n:+#x} {n:.1f}`               => "%(n)+#x %(n).1f"
+}
+
+test translated_as_text {
+  `{} and {:8.3}` => "%s and %-8.3s"
+  `{name:8}`      => "%(name)-8s"
+  `{0} {0:d}`     => "%1$d %1$d"
+}
+
+test refused {
+  `{:b}`            => :conversion
+  `{:.1%}`          => :conversion
+  `{:n}`            => :conversion
+  `{:,d}`           => :grouping
+  `{:#x}`           => :alternate_form
+  `{:+x}`           => :sign
+  `{:z.1f}`         => :negative_zero
+  `{:^9s}`          => :alignment
+  `{:=9d}`          => :alignment
+  `{:*>9s}`         => :fill
+  `{:0>9d}`         => :fill
+  `{:<09d}`         => :fill
+  `{:09s}`          => :fill
+  `{!r}`            => :coercion
+  `{}`              => :unknown_type
+  `{name:8}`        => :unknown_type
+  `{name:>.3}`      => :unknown_type
+  `{0} {0:f}`       => :unknown_type
+  `{0:d} {0:f}`     => :integer_as_float
+  `{a)}`            => :name
+  `{(a}`            => :name
+  `{user.name}`     => :member
+  `{0:s} {name}`    => :position_with_names
+  `{name:{width}d}` => :amount_with_names
+  `{1:s}`           => :gap
+}
+
+test "a refusal names its placeholder" {
+  format = parse(`{0:s}, {2:5d}`, :brace)
+  expect format.to_percent() fails TranslationError {
+    placeholder: `{2:5d}`,
+    offset: 7,
+    feature: :gap,
+  }
+}
+
+test "text isn't assumed of an argument that can't be text" {
+  expect translated_as_text(`{:+}`) fails TranslationError { feature: :unknown_type, .. }
+}
+
+test "a string that's in percent style already is left as it is" {
+  expect parse("%hhn", :percent).to_percent().source == "%hhn"
+}
