@@ -21,6 +21,8 @@ data Options {
 
 // The scanner has to be at a brace.
 pub fn read_placeholder(edit scanner: Scanner, edit numbering: Numbering) -> Placeholder {
+  claim if succeeds { scanner.remaining() < old scanner.remaining() }
+
   offset = scanner.offset()
   if not scanner.eat(`{`) { fail Problem.unmatched_brace }
   argument = read_argument(edit scanner, edit numbering)
@@ -60,6 +62,8 @@ pub fn is_name(text: Str) -> Bool { text.find_in(name_ends) is none and not is_a
 fn is_all_digits(text: Str) -> Bool { text.chars.all(unicode.is_digit) }
 
 fn read_argument(edit scanner: Scanner, edit numbering: Numbering) -> Argument {
+  claim scanner.remaining() <= old scanner.remaining()
+
   written = scanner.eat_until_one_of(name_ends)
   reference: Reference = if is_name(written) {
     :named(written)
@@ -95,6 +99,8 @@ fn read_coercion(edit scanner: Scanner) -> Coercion {
 }
 
 fn read_options(edit scanner: Scanner, edit numbering: Numbering) -> Options {
+  claim scanner.remaining() <= old scanner.remaining()
+
   var flags = read_flags(edit scanner)
   width = read_amount(edit scanner, edit numbering)
   if scanner.eat(",") {
@@ -154,6 +160,8 @@ fn sign_for(symbol: Char?) -> Sign? {
 }
 
 fn read_amount(edit scanner: Scanner, edit numbering: Numbering) -> Amount? {
+  claim scanner.remaining() <= old scanner.remaining()
+
   if scanner.eat(`{`) {
     argument = read_argument(edit scanner, edit numbering)
     last = scanner.next() else fail Problem.unfinished

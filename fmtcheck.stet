@@ -2,6 +2,9 @@
 
 pub module
 
+// The strings come from translators and from other people's code.
+must only panic explicitly
+
 part stand_in, translation
 
 import ./arguments { Call, matches, signature_of, suits }
@@ -48,6 +51,7 @@ pub type Format {
   claim every call: Call { matches(call, @arguments) == suits(call, @pieces, @style) }
 
 pub fn parse(source: Str, style: Style) -> Format fails ParseError {
+  claim terminates
   claim if succeeds { result.source == source and result.style == style }
 
   (pieces, is_numbered) = split(source, style)

@@ -68,3 +68,141 @@ test "a mismatch is described in words" {
     "it skips the argument at index 0, which printf needs in order to find the later ones",
   ]
 }
+
+// Random text seldom parses, so these tests join fragments that mean something to one style or
+// both.
+const fragments: List<Text> = [
+  "%",
+  "%%",
+  "%d",
+  "%s",
+  "%1$",
+  "%2$",
+  "%(a)",
+  "%(",
+  ")",
+  "*",
+  "*1$",
+  ".",
+  "-",
+  "+",
+  "#",
+  "0",
+  "1",
+  "8",
+  "'",
+  "l",
+  "hh",
+  "d",
+  "s",
+  "f",
+  "x",
+  "c",
+  "r",
+  "a",
+  "é",
+  " ",
+  `{`,
+  `}`,
+  `{{`,
+  `}}`,
+  `{}`,
+  `{:`,
+  `{0:`,
+  `{1:`,
+  `{a:`,
+  `{a}`,
+  `d}`,
+  `s}`,
+  `f}`,
+  "!",
+  ":",
+  "<",
+  ">",
+  "=",
+  "[",
+  "]",
+]
+
+fn joined(picks: [u8]) -> Text {
+  picks.map(pick => fragments[Int(pick) % fragments.size]).join("")
+}
+
+fn check_pieces(source: Str, style: Style) {
+  format = parse(source, style) catch error {
+    expect not error.placeholder.is_empty()
+      and source[error.offset..].starts_with(error.placeholder)
+    return
+  }
+
+  var rebuilt = ""
+  for piece in format.pieces {
+    match piece {
+      :literal(text) => for char in text.chars {
+        is_marker = if style == :percent { char == '%' } else { char is '{' | '}' }
+        rebuilt.add("{char}".repeat(if is_marker { 2 } else { 1 }))
+      }
+      :placeholder(placeholder) => {
+        expect placeholder.offset == rebuilt.size
+        rebuilt.add(placeholder.source)
+      }
+    }
+  }
+
+  expect rebuilt == source
+  expect format.can_stand_in_for(format, must_use_all: true)
+}
+
+test "the pieces cover the whole string, or the error quotes it" (picks: List<u8>, style: Style) {
+  for end in 0..=picks.size { check_pieces(joined(picks[max(0, end - 6)..end]), style) }
+}
+
+test "any text is either read or refused" (source: Text, style: Style) {
+  check_pieces(source, style)
+}
+
+test "any text can be escaped" (text: Text, style: Style) {
+  pieces = parse(escape(text, style), style).pieces
+  if text.is_empty() { expect pieces == [] } else { expect pieces == [:literal(text)] }
+}
+
+// Returns each literal, and the arguments that each placeholder reads for its value, width and
+// precision.
+fn outline(format: Format) -> List<Text> {
+  format.pieces.map(piece => match piece {
+    :literal(text) => "literal {text}"
+    :placeholder(placeholder) => "{placeholder.argument} {placeholder.amount_arguments()}"
+  })
+}
+
+fn check_translation(source: Str, style: Style, assume_text: Bool) {
+  format = parse(source, style) catch _ { return }
+  translated = (if style == :percent {
+    format.to_brace()
+  } else {
+    format.to_percent(assume_text)
+  }) catch error {
+    expect format.placeholders()
+      .any(each => each.source == error.placeholder and each.offset == error.offset)
+    return
+  }
+
+  expect outline(translated) == outline(format)
+
+  // Brace style takes all that `printf` does.
+  if style == :percent {
+    expect translated.can_stand_in_for(format, must_use_all: true)
+  }
+}
+
+test "a translation keeps the text and the arguments, or names a placeholder" (
+  picks: List<u8>,
+  style: Style,
+  assume_text: Bool,
+) {
+  for end in 0..=picks.size {
+    for size in 1..=min(end, 5) {
+      check_translation(joined(picks[end - size..end]), style, assume_text)
+    }
+  }
+}

@@ -18,6 +18,8 @@ data Meaning { conversion: Conversion, expects: Type, coercion: Coercion? = none
 
 // The scanner has to be at the placeholder's "%".
 pub fn read_placeholder(edit scanner: Scanner, edit numbering: Numbering) -> Placeholder {
+  claim if succeeds { scanner.remaining() < old scanner.remaining() }
+
   offset = scanner.offset()
   _ = scanner.eat("%")
   reference = if scanner.eat("(") {

@@ -42,6 +42,7 @@ pub fn Format.mismatches_with(
   original: Format,
   must_use_all: Bool = false,
 ) -> List<Mismatch> {
+  claim terminates
   claim result.is_empty() == is_stand_in(self, original, must_use_all)
 
   hazards = unmet_needs(self, original) + new_gaps(self, original)

@@ -4,6 +4,7 @@ part of fmtcheck
 
 // Returns a string in brace style that prints the same text from the same arguments.
 pub fn Format.to_brace(self) -> Format fails TranslationError {
+  claim terminates
   claim if succeeds { result.style == :brace }
 
   if @style == :brace { return self }
@@ -16,6 +17,7 @@ pub fn Format.to_brace(self) -> Format fails TranslationError {
 // "{}" takes any value, but `printf` crashes if "%s" is given anything but text. So it's refused
 // unless `assume_text` says that every argument that could be text is.
 pub fn Format.to_percent(self, assume_text: Bool = false) -> Format fails TranslationError {
+  claim terminates
   claim if succeeds { result.style == :percent }
 
   if @style == :percent { return self }
