@@ -1,0 +1,47 @@
+// Lets the scripts in test/ use the package. Each line of input is a style, a space and a format
+// string. Each line of output is a report on it, in JSON.
+
+import fmtcheck { Format, Style }
+import io
+import json { Json }
+
+data Report {
+  problem: Text? = none,
+  arguments: List<(Text, Text)> = [],
+  stands_in_for_itself: Bool = false,
+  translation: Text? = none,
+  translation_as_text: Text? = none,
+}
+
+Report is Json
+
+fn translate(format: Format, assume_text: Bool) -> Text? {
+  translation = match format.style {
+    :percent => format.to_brace() catch _ { return none }
+    :brace => format.to_percent(assume_text) catch _ { return none }
+  }
+
+  translation.source
+}
+
+fn report(source: Str, style: Style) -> Report {
+  format = fmtcheck.parse(source, style) catch error {
+    return Report { problem: "{error.problem}" }
+  }
+
+  Report {
+    arguments: format.arguments.map((argument, expected) => ("{argument}", "{expected}")),
+    stands_in_for_itself: format.can_stand_in_for(format),
+    translation: translate(format, assume_text: false),
+    translation_as_text: translate(format, assume_text: true),
+  }
+}
+
+fn main() {
+  input = io.read_stdin().into_text() else panic("expected UTF-8")
+  for line in input.lines() {
+    (name, some(source)) = line.cut(' ') else panic("expected a style and a string")
+    style = Style.from_name(name) else panic("expected percent or brace")
+    Console.print(json.encode(report(source, style)))
+  }
+}
