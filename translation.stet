@@ -36,7 +36,9 @@ pub fn Format.to_percent(self, assume_text: Bool = false) -> Format fails Transl
 // would swap the two.
 fn needs_numbers(format: Format) -> Bool {
   format.is_numbered
-    or format.placeholders().any(placeholder => not placeholder.amount_arguments().is_empty())
+    or format.pieces.any(
+      piece => piece is :placeholder(found) and not found.amount_arguments().is_empty()
+    )
 }
 
 fn rewrite(format: Format, style: Style, write: fn(Placeholder) -> Text fails Feature) -> Format {

@@ -1,0 +1,35 @@
+#!/usr/bin/env python3
+"""Parses, compares and translates strings of several megabytes, which only linear code can do in time."""
+
+import json
+import os
+import subprocess
+import tempfile
+
+COUNT = 500_000
+numbers = range(COUNT)
+
+# Each case has a style, a string, its number of arguments and its translation.
+CASES = [
+    ("percent", "%s, " * COUNT, COUNT, "{:s}, " * COUNT),
+    ("percent", "%*d" * COUNT, 2 * COUNT, "".join("{%d:{%d}d}" % (2 * n + 1, 2 * n) for n in numbers)),
+    ("percent", "%1$d" * COUNT, 1, "{0:d}" * COUNT),
+    ("percent", "%%{" * COUNT, 0, "%{{" * COUNT),
+    ("percent", "%" + "-" * COUNT + "5d", 1, "{:<5d}"),
+    ("percent", "%2147483647$s", 1, "{2147483646:s}"),
+    ("percent", "%" + "(" * COUNT, 0, None),
+    ("brace", "".join("{%d:d}" % n for n in reversed(numbers)), COUNT, "".join(f"%{n + 1}$d" for n in reversed(numbers))),
+    ("brace", "".join("{n%d}" % n for n in numbers), COUNT, "".join(f"%(n{n})s" for n in numbers)),
+    ("brace", "{a" + ".b[0]" * COUNT + "}", 2, None),
+    ("brace", "{:" * COUNT, 0, None),
+]
+
+with tempfile.TemporaryDirectory() as folder:
+    driver = os.path.join(folder, "driver")
+    subprocess.run(["stet", "build", "driver/main.stet", "-o", driver], check=True)
+    for style, source, argument_count, translation in CASES:
+        output = subprocess.run([driver], input=f"{style} {source}", capture_output=True, text=True, check=True, timeout=60)
+        report = json.loads(output.stdout)
+        assert len(report["arguments"]) == argument_count, source[:20]
+        assert report.get("translation") == translation, source[:20]
+        assert report["stands_in_for_itself"] == (not report.get("problem")), source[:20]
