@@ -8,6 +8,9 @@
   translation of "%d files". An option forbids it.
 - **Is `%s` an equivalent of `{}`?** Not unless the argument is known to be text, since `printf`
   crashes on anything else. The caller can say to assume so.
+- **Is `%x` an equivalent of `{:x}`?** It's taken to be, though C prints a negative number as
+  unsigned. Refusing every pair that differs on some value would refuse nearly all, so README.md
+  lists the values that a translation holds for.
 
 ## Rules that always hold
 1. The type that I'm told to pass suits every placeholder that reads the argument, and a width or a
@@ -21,3 +24,25 @@
    and I'm told which placeholder is at fault.
 6. No text is lost: the pieces cover the whole string, in order.
 7. No string, however malformed or long, crashes or hangs my program.
+
+## Other rules
+- A width, a precision or a position can be at most 2,147,483,647, which is C's limit.
+- `%2$s` parses though it skips an argument, but `{1:s}` isn't translated to it, since `printf`
+  leaves that undefined. A percent stand-in may keep a gap that its percent original has.
+- Names can be mixed with positions in brace style, but not in percent style.
+- `%d`, `%u`, `%x`, `%hd` and `%hhd` all take a C int, and can stand in for each other. `%c` asks
+  for more, a character's code.
+- `%d` can't stand in for `{:d}`, nor `%f` for `{:f}`, since nothing says which C type is passed.
+- Text is taken to be a whole string. A C buffer with no NUL, which only `%.*s` can print, isn't a
+  type of its own. A NUL in a format string is ordinary text.
+- `%(n)d` expects an integer and `%(n)c` a character's code, though Python would also let a float
+  or a one-character text through.
+- `%n` parses, with a type of its own, so it can only stand in for another `%n`.
+- A flag that C leaves undefined, as in `%05s` or `%#d`, parses but isn't translated. A length that
+  it leaves undefined, as in `%hs`, is an error, and so are extensions such as `%m` and `%b`.
+- `{user.name}` reads both `user` and a member of it, which has its own type. A stand-in can only
+  read the members that its original does.
+- A nested placeholder is a whole width or a whole precision. Any other, as in `{:{fill}>8}`, is an
+  error. So are options that only an object's own `__format__` knows, as in `{:%Y-%m}`.
+- A translation keeps automatic numbering, unless a width or a precision comes from an argument.
+- `%'d` becomes `{:n}`. That isn't translated back, since it also takes floats.
