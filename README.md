@@ -54,16 +54,18 @@ demo/main.stet is a longer example, which checks a catalog of messages.
 - ASCII text where there's a width, a precision or a `%c`, since C counts bytes
 - widths and precisions that aren't negative, if they come from arguments
 
+It doesn't cover a Python object that pads or prints in a way of its own, as `True` does in `{a:>5}`.
+
 ## What's proved
 The proofs start from the placeholders as they were read, and from the type that was given to each.
 - A call has the types in `arguments` exactly when it suits every placeholder, where a width or a precision from an argument needs an integer.
 - A string is refused for incompatible types only if no call could suit it.
 - If one string can stand in for another, every call that suits the original suits the stand-in. It's accepted exactly when it follows the rule for a stand-in above.
 - The code that numbers arguments never accepts both numbered and automatic ones. That the parsers send every argument through it is only tested.
-- Parsing, comparing and translating always end, and no index or sum in them goes out of range. They have a few explicit panics, for cases that would be bugs in the package. One checks, on every call, that a translation parses.
+- Parsing, comparing and translating always end, and no index or sum in them goes out of range, apart from the count of placeholders, which is checked as it runs. They have a few explicit panics, for cases that would be bugs in the package. One checks, on every call, that a translation parses.
 
 ## What's only tested
 - **Reading a placeholder, and giving it its type.** Some 200,000 brace strings are compared with what Python accepts, and 900 percent strings with glibc's parser (test/references.py). C's sizes are checked only by examples.
 - **That a translation prints the same.** Some 25,000 are run through `snprintf` and Python beside their originals, in the C locale.
 - **That the pieces cover the string, and that an error names its placeholder,** on generated strings.
-- **Size.** Strings of 500,000 placeholders take under a second each to parse and translate (test/large.py).
+- **Size.** Strings of 500,000 placeholders are parsed, compared and translated, in about a second each (test/large.py).

@@ -112,3 +112,12 @@ test "an error quotes the whole placeholder" {
     problem: :mixed_numbering,
   }
 }
+
+test "the digits of every script make numbers, and other numerals make names" {
+  for code in 0..=0x10ffff {
+    char = Char.of(u32(code)) else continue
+    if unicode.is_digit(char) { expect parse_number("{char}") < 10 }
+  }
+
+  expect only(`{²}`).argument == :name("²")
+}
