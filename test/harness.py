@@ -1,0 +1,56 @@
+"""Gives the scripts the package, and the real formatters that it's compared with."""
+
+import ctypes
+import itertools
+import json
+import os
+import subprocess
+import sys
+import tempfile
+
+# Nothing else says what a string really prints, so a machine without these fails and doesn't skip.
+libc = ctypes.CDLL(None)
+if sys.version_info < (3, 11) or not hasattr(libc, "parse_printf_format"):
+    sys.exit("the comparisons need Python 3.11 and glibc")
+
+folder = tempfile.TemporaryDirectory()
+driver = os.path.join(folder.name, "driver")
+subprocess.run(["stet", "build", "driver/main.stet", "-o", driver], check=True)
+
+
+def reports(style, sources):
+    lines = "".join(f"{style} {source}\n" for source in sources)
+    output = subprocess.run([driver], input=lines, capture_output=True, encoding="utf-8", check=True)
+    return zip(sources, map(json.loads, output.stdout.splitlines()), strict=True)
+
+
+def combinations(*parts):
+    return ["".join(choice) for choice in itertools.product(*parts)]
+
+
+BRACE_OPTIONS = combinations(
+    ["", "<", ">", "^", "=", " >", "0=", "0>", "*<"], ["", "+", "-", " "], ["", "z"], ["", "#"],
+    ["", "0"], ["", "9"], ["", ",", "_"], ["", ".0", ".3"], ["", *"bcdeEfFgGnosxX%"],
+)
+
+
+def snprintf(source, values, kinds):
+    def in_c(value, kind):
+        if kind == "text":
+            return value.encode()
+        if kind.startswith("a float"):
+            return ctypes.c_double(value)
+        return ctypes.c_int(value) if "C int)" in kind else ctypes.c_long(value)
+
+    buffer = ctypes.create_string_buffer(200)
+    size = libc.snprintf(buffer, ctypes.c_size_t(200), source.encode(), *map(in_c, values, kinds))
+    assert 0 <= size < 200, source
+    return buffer.raw[:size].decode()
+
+
+def run(*checks):
+    """Each check comes with the least number of strings that it has to compare."""
+    for check, least in checks:
+        count = check()
+        print(f"{check.__name__}: {count} strings")
+        assert count >= least, "too few strings were compared"
