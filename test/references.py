@@ -1,9 +1,12 @@
 #!/usr/bin/env python3
-"""Compares how the package reads a string with how the C library and Python do."""
+"""Compares how the package reads a string with how glibc, gcc and Python do."""
 
 import ctypes
+import os
 import random
 import re
+import string
+import subprocess
 
 from harness import BRACE_OPTIONS, combinations, libc, reports, run
 
@@ -73,14 +76,17 @@ def check_brace_syntax():
 
 # printf's arguments are the ones that glibc's own parser finds.
 
-GLIBC_TYPES = {  # From <printf.h>, without the flags for sizes.
-    "an integer": 0, "a character code": 1, "text": 3, "a pointer": 5, "a float": 7,
-    "a pointer to a writable C int": 1 << 11,
+LONG_DOUBLE, LONG, POINTER_TO = 1 << 8, 1 << 9, 1 << 11
+GLIBC_TYPES = {  # From <printf.h>.
+    "an integer (C int)": 0, "an integer (C long)": LONG, "a character code (C int)": 1, "text": 3,
+    "a pointer": 5, "a float (C double)": 7, "a float (C long double)": 7 | LONG_DOUBLE,
+    "a pointer to a writable C int": POINTER_TO,
 }
 
 
 def check_printf_types():
-    singles = combinations(["%"], ["", "-0"], ["", "9", "*"], ["", ".", ".*"], "diouxXfeEgGaAcspn")
+    conversions = [*"diouxXfeEgGaAcspn", "ld", "lx", "lf", "Lf", "Lg"]
+    singles = combinations(["%"], ["", "-0"], ["", "9", "*"], ["", ".", ".*"], conversions)
     sources = combinations(singles, ["%%", "%s", "%*f"])
     sources += combinations(["%1$", "%2$"], ["", "*3$"], "dfs", [" %2$s", " %1$d"])
     for source, report in reports("percent", sources):
@@ -88,9 +94,53 @@ def check_printf_types():
             continue
         found = (ctypes.c_int * 8)(*[-1] * 8)
         libc.parse_printf_format(source.encode(), ctypes.c_size_t(8), found)
-        ours = {int(name.split()[-1]): GLIBC_TYPES[kind.split(" (")[0]] for name, kind in report["arguments"]}
+        ours = {int(name.split()[-1]): GLIBC_TYPES[kind] for name, kind in report["arguments"]}
         assert ours == {index: kind for index, kind in enumerate(found) if kind != -1}, source
     return len(sources)
 
 
-run((check_brace_types, 90_000), (check_brace_syntax, 120_000), (check_printf_types, 900))
+# Every length modifier with every letter has the C type that gcc asks for, or both refuse it. glibc
+# can't be asked, since it only knows sizes, and a long is as large as a size_t here.
+
+INTEGER_SIZES = ["int", "long", "long long", "intmax_t", "size_t", "ptrdiff_t"]
+C_TYPES = {
+    **{f"an integer (C {size})": size for size in INTEGER_SIZES},
+    **{f"a pointer to a writable C {size}": f"{size} *" for size in INTEGER_SIZES + ["char", "short"]},
+    "a character code (C int)": "int", "a wide character": "wint_t", "text": "char *",
+    "wide text": "wchar_t *", "a pointer": "void *", "a float (C double)": "double",
+    "a float (C long double)": "long double",
+}
+
+
+def without_sign(c_type):
+    """Turns "long unsigned int" into "long", and "uintmax_t" into "intmax_t"."""
+    return re.sub(r"(un)?signed |^u(?=int)", "", c_type).replace(" int", "")
+
+
+def gcc_types(sources):
+    """Passes a struct for each string, and reads what was wanted from the warning about it."""
+    calls = "".join(f'printf("{source}", wrong);\n' for source in sources)
+    program = "int printf(const char *, ...); struct { int a; } wrong; void f(void) {\n#line 1\n" + calls + "}"
+    command = ["gcc", "-std=c11", "-pedantic", "-Wformat", "-fsyntax-only", "-xc", "-"]
+    output = subprocess.run(command, input=program, env={**os.environ, "LC_ALL": "C"}, capture_output=True, text=True, check=True)
+    warnings = [[] for _ in sources]
+    for line, warning in re.findall(r"^<stdin>:(\d+):\d+: warning: (.*)", output.stderr, re.MULTILINE):
+        # These two aren't ISO C, but they're POSIX.
+        if not re.search("does not support the '%[CS]'", warning):
+            warnings[int(line) - 1].append(warning)
+
+    for each in warnings:
+        wanted = re.search("expects argument of type '(.*?)'", each[0]) if len(each) == 1 else None
+        yield wanted and without_sign(wanted[1])
+
+
+def check_c_types():
+    lengths = ["", "hh", "h", "l", "ll", "j", "z", "t", "L", "q", "hl", "lh", "hhh", "lll", "LL"]
+    sources = combinations(["%"], lengths, string.ascii_letters)
+    for (source, report), wanted in zip(reports("percent", sources), gcc_types(sources), strict=True):
+        ours = None if report.get("problem") else C_TYPES[report["arguments"][0][1]]
+        assert ours == wanted, (source, ours, wanted)
+    return len(sources)
+
+
+run((check_brace_types, 90_000), (check_brace_syntax, 120_000), (check_printf_types, 1200), (check_c_types, 780))
