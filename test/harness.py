@@ -34,6 +34,12 @@ BRACE_OPTIONS = combinations(
 )
 
 
+def positional_kinds(report):
+    """Returns the type of each position in order, or None if there's a gap."""
+    kinds = {int(name.split()[-1]): kind for name, kind in report["arguments"]}
+    return [kinds[index] for index in range(len(kinds))] if max(kinds, default=-1) < len(kinds) else None
+
+
 def snprintf(source, values, kinds):
     def in_c(value, kind):
         if kind == "text":
@@ -42,9 +48,9 @@ def snprintf(source, values, kinds):
             return ctypes.c_double(value)
         return ctypes.c_int(value) if "C int)" in kind else ctypes.c_long(value)
 
-    buffer = ctypes.create_string_buffer(200)
-    size = libc.snprintf(buffer, ctypes.c_size_t(200), source.encode(), *map(in_c, values, kinds))
-    assert 0 <= size < 200, source
+    buffer = ctypes.create_string_buffer(1000)
+    size = libc.snprintf(buffer, ctypes.c_size_t(len(buffer)), source.encode(), *map(in_c, values, kinds))
+    assert 0 <= size < len(buffer), source
     return buffer.raw[:size].decode()
 
 

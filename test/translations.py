@@ -2,8 +2,12 @@
 """Checks that a translation prints what its original does, in snprintf and Python's % and format."""
 
 import itertools
+import locale
+import os
+import subprocess
 
-from harness import BRACE_OPTIONS, combinations, reports, run, snprintf
+from harness import BRACE_OPTIONS, combinations, folder, positional_kinds, reports, run, snprintf
+from samples import NAMES, sample
 
 INTEGERS = [0, 7, 255, 123456789, -1, -40000]
 FLOATS = [0.0, -0.0, 0.5, 2.5, -1234.5678, 1e-7, 1e21]
@@ -85,4 +89,78 @@ def check_to_percent():
     return count
 
 
-run((check_to_brace, 14_000), (check_to_percent, 10_000))
+# So does a string of several placeholders, which may share, reorder or nest their arguments.
+
+def check_whole_pairs(pairs):
+    """Each is a percent string, a brace string and their Arguments."""
+    count = 0
+    for (percent, brace, arguments), (_, report) in zip(pairs, reports("percent", [pair[0] for pair in pairs])):
+        is_named = arguments.way == "named"
+        kinds = None if is_named else positional_kinds(report)
+        if not is_named and kinds is None:
+            continue  # printf is undefined with a gap.
+        count += 1
+        for values in [arguments.values() for _ in range(4)]:
+            by_name = dict(zip(NAMES, values))
+            printed = percent % by_name if is_named else snprintf(percent, values, kinds)
+            assert printed == brace.format(*values, **by_name), (percent, brace, values)
+    return count
+
+
+def whole_samples(style):
+    samples = [sample(style) for _ in range(30_000)]
+    for (source, arguments), (_, report) in zip(samples, reports(style, [source for source, _ in samples])):
+        yield source, arguments, report
+
+
+def check_whole_to_brace():
+    pairs = [(source, report.get("translation"), arguments) for source, arguments, report in whole_samples("percent")]
+    return check_whole_pairs([pair for pair in pairs if pair[1]])
+
+
+def is_text_where_it_could_be(arguments, report):
+    for name, kind in report["arguments"]:
+        index = NAMES.index(name.split('"')[1]) if arguments.way == "named" else int(name.split()[-1])
+        if kind.startswith(("anything", "text")) and arguments.roles[index] != "text":
+            return False
+    return True
+
+
+def check_whole_to_percent():
+    pairs = []
+    for source, arguments, report in whole_samples("brace"):
+        strict, as_text = report.get("translation"), report.get("translation_as_text")
+        if strict:
+            pairs.append((strict, source, arguments))
+        if as_text not in (None, strict) and is_text_where_it_could_be(arguments, report):
+            pairs.append((as_text, source, arguments))
+
+    count = check_whole_pairs(pairs)
+    assert count == len(pairs), "a translation has a gap"
+    return count
+
+
+# Nothing is grouped in the C locale, so "%'d" is also run in some that group by threes and by twos.
+
+def check_grouping():
+    sources = combinations(["%'"], ["", "-"], ["", "+", " "], ["", "0"], ["", "15", "*"], ["", ".1"], ["", "l"], "diuxf")
+    translated = [(source, report) for source, report in reports("percent", sources) if report.get("translation")]
+    os.environ["LOCPATH"] = folder.name
+    for name, million in [("en_US", "1,000,000"), ("en_IN", "10,00,000"), ("de_DE", "1.000.000")]:
+        subprocess.run(["localedef", "-i", name, "-f", "UTF-8", os.path.join(folder.name, name)], check=True)
+        locale.setlocale(locale.LC_NUMERIC, name)
+        assert snprintf("%'d", [1_000_000], ["an integer (C int)"]) == million
+        for source, report in translated:
+            check_printf_pair(source, report["translation"], report)
+
+    locale.setlocale(locale.LC_NUMERIC, "C")
+    return len(translated)
+
+
+run(
+    (check_to_brace, 14_000),
+    (check_to_percent, 10_000),
+    (check_whole_to_brace, 20_000),
+    (check_whole_to_percent, 14_000),
+    (check_grouping, 180),
+)
