@@ -46,7 +46,7 @@ demo/main.stet is a longer example, which checks a catalog of messages.
 
 **Types** are sets of values. `{:.1f}` takes any number and `{:d}` only an integer, so the first can stand in for the second, and an argument that both read is an integer. In `printf` the size counts too, so `%d` and `%ld` are incompatible.
 
-**A stand-in** may reorder, repeat and restyle arguments, and leave some out. It can't read one that the original doesn't, or ask more of one. In percent style it can't open a gap before one that it reads, as `%2$s` does for `%f %s`.
+**A stand-in** may reorder, repeat and restyle arguments, and leave some out. It can't read one that the original doesn't, or ask more of one. In percent style it can't open a gap before one that it reads, as `%2$s` does for `%f %s`. In brace style, where a negative width or precision raises, it can only take one from an argument that a brace-style original takes one from too.
 
 **A translation** prints the same text from the same arguments. `{}` takes any value and `printf`'s `%s` doesn't, so translating it needs `to_percent(assume_text: true)`. C and Python also differ on some values whatever the string says, so between those two it holds for:
 - integers that fit the C type, and aren't negative for `%u`, `%o` and `%x`

@@ -14,6 +14,7 @@ test percent_mismatches {
   "%s", "%s: %d"                 => []
   "%x %d", "%hd %c"              => []
   "%d %f", "%*f"                 => []
+  "%*f", "%d %f"                 => []
   "%2$.1f", "%2$-8.3f"           => []
   "%(n)s", "%(n)d of %(all)d"    => []
   "%d %s", "%s %d"               => [:wrong_type(:position(0), :text, int), :wrong_type(:position(1), int, :text)]
@@ -32,6 +33,10 @@ test brace_mismatches {
   `{1}`, `{} {}`                   => []
   `{n} {n:.1f}`, `{n:d}`           => []
   `{user}`, `{user.name}`          => []
+  `{0:>{1}s}`, `{0:{1}s}`          => []
+  `{0:.{1}f} {1}`, `{0:{1}f}`      => []
+  `{0:{1}s}`, `{0:s} {1:d}`        => [:may_be_negative(:position(1))]
+  `{x:.{n}f}`, `{x:{w}f} {n:d}`    => [:may_be_negative(:name("n"))]
   `{n:d}`, `{n}`                   => [:wrong_type(:name("n"), :anything, :integer(:any_size))]
   `{:.3}`, `{:f}`                  => [:wrong_type(:position(0), :number, :text_or_float)]
   `{user.password}`, `{user.name}` => [:not_passed(:member(:name("user"), ".password"))]
@@ -44,6 +49,10 @@ test "the styles can be compared with each other" {
   // Nothing says that the integer is an int.
   expect not parse("%d", :percent).can_stand_in_for(parse(`{:d}`, :brace))
   expect parse("%2$s", :percent).mismatches_with(parse(`{1:s}`, :brace)) == [:skipped(:position(0))]
+
+  // `printf` takes a negative width, and aligns to the left.
+  expect parse(`{1:>{0}s}`, :brace).mismatches_with(parse("%*s", :percent))
+    == [:may_be_negative(:position(0))]
 }
 
 test "a stand-in can be made to use every argument" {
@@ -67,6 +76,9 @@ test "a mismatch is described in words" {
     "it reads the argument at index 2, which the original doesn't",
     "it skips the argument at index 0, which printf needs in order to find the later ones",
   ]
+
+  expect "{Mismatch.may_be_negative(:name("n"))}"
+    == `it takes a width or a precision from the argument "n", which the original lets be negative`
 }
 
 // Random text seldom parses, so these tests join fragments that mean something to one style or
@@ -189,9 +201,11 @@ fn check_translation(source: Str, style: Style, assume_text: Bool) {
 
   expect outline(translated) == outline(format)
 
-  // Brace style takes all that `printf` does.
+  // Brace style takes all that `printf` does, apart from a negative width or precision.
   if style == :percent {
-    expect translated.can_stand_in_for(format, must_use_all: true)
+    amounts = Set.of(format.placeholders().flat_map(each => each.amount_arguments()))
+    expect translated.mismatches_with(format, must_use_all: true)
+      == amounts.keys().map(argument => Mismatch.may_be_negative(argument))
   }
 }
 

@@ -7,6 +7,7 @@ pub type Mismatch =
   | wrong_type(Argument, Type, Type)  // What the original takes, and then what the stand-in needs.
   | skipped(Argument)  // A percent-style stand-in leaves it out, but reads a later one.
   | unused(Argument)  // The stand-in leaves it out, and was asked to use every argument.
+  | may_be_negative(Argument)  // A brace-style stand-in takes a width or a precision from it.
 
 Mismatch is Shown {
   fn text(self) -> Text {
@@ -18,6 +19,8 @@ Mismatch is Shown {
       :skipped(argument) =>
         "it skips {argument}, which printf needs in order to find the later ones"
       :unused(argument) => "it leaves out {argument}"
+      :may_be_negative(argument) =>
+        "it takes a width or a precision from {argument}, which the original lets be negative"
     }
   }
 }
@@ -28,6 +31,13 @@ pub fn Format.can_stand_in_for(self, original: Format, must_use_all: Bool = fals
   claim if result {
     every call: Call {
       if suits(call, original.pieces, original.style) { suits(call, @pieces, @style) }
+    }
+  }
+
+  // Nor is Python handed a negative width or precision, which it raises on.
+  claim if result {
+    every negative: Set<Argument> {
+      if accepts_negatives(original, negative) { accepts_negatives(self, negative) }
     }
   }
 
@@ -45,7 +55,7 @@ pub fn Format.mismatches_with(
   claim terminates
   claim result.is_empty() == is_stand_in(self, original, must_use_all)
 
-  hazards = unmet_needs(self, original) + new_gaps(self, original)
+  hazards = unmet_needs(self, original) + new_gaps(self, original) + new_amounts(self, original)
   if must_use_all { hazards + unused_arguments(self, original) } else { hazards }
 }
 
@@ -92,6 +102,37 @@ fn new_gaps(stand_in: Format, original: Format) -> List<Mismatch> {
   mismatches
 }
 
+// `printf` gives a meaning to a negative width or precision, but Python pastes its "-" into the
+// options. So only a brace-style original vouches that an integer isn't negative.
+fn new_amounts(stand_in: Format, original: Format) -> List<Mismatch> {
+  claim result.is_empty() == adds_no_amount(stand_in, original)
+
+  amounts = brace_amounts(stand_in)
+  if amounts.is_empty() { return [] }
+  vouched_for = brace_amounts(original)
+  var mismatches = List<Mismatch>()
+  for argument in amounts {
+    if not vouched_for.has(argument) { mismatches.push(:may_be_negative(argument)) }
+  }
+
+  mismatches
+}
+
+// Returns the arguments that a brace-style string takes its widths and precisions from.
+fn brace_amounts(format: Format) -> Set<Argument> {
+  claim every argument: Argument { result.has(argument) == is_brace_amount(format, argument) }
+
+  var amounts = Set<Argument>()
+  if format.style == :percent { return amounts }
+  for piece in format.pieces {
+    :placeholder(placeholder) = piece else continue
+    if placeholder.width is some(:from_argument(width)) { amounts.add(width) }
+    if placeholder.precision is some(:from_argument(precision)) { amounts.add(precision) }
+  }
+
+  amounts
+}
+
 fn unused_arguments(stand_in: Format, original: Format) -> List<Mismatch> {
   claim result.is_empty() == uses_all(stand_in, original)
 
@@ -106,6 +147,7 @@ fn unused_arguments(stand_in: Format, original: Format) -> List<Mismatch> {
 spec fn is_stand_in(stand_in: Format, original: Format, must_use_all: Bool) -> Bool {
   asks_no_more(stand_in, original)
     and adds_no_gap(stand_in, original)
+    and adds_no_amount(stand_in, original)
     and (uses_all(stand_in, original) or not must_use_all)
 }
 
@@ -119,6 +161,29 @@ spec fn adds_no_gap(stand_in: Format, original: Format) -> Bool {
   every index: Size {
     if stand_in.style == :percent and has_gap_at(stand_in, index) {
       original.style == :percent and has_gap_at(original, index)
+    }
+  }
+}
+
+spec fn adds_no_amount(stand_in: Format, original: Format) -> Bool {
+  every argument: Argument {
+    if is_brace_amount(stand_in, argument) { is_brace_amount(original, argument) }
+  }
+}
+
+spec fn is_brace_amount(format: Format, argument: Argument) -> Bool {
+  format.style == :brace and any piece in format.pieces {
+    piece is :placeholder(found)
+      and (found.width == :from_argument(argument) or found.precision == :from_argument(argument))
+  }
+}
+
+// Whether the string can be formatted when these arguments are negative integers.
+spec fn accepts_negatives(format: Format, negative: Set<Argument>) -> Bool {
+  format.style == :percent or every piece in format.pieces {
+    if piece is :placeholder(found) {
+      not (found.width is some(:from_argument(width)) and negative.has(width))
+        and not (found.precision is some(:from_argument(precision)) and negative.has(precision))
     }
   }
 }
