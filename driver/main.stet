@@ -1,5 +1,8 @@
 // Lets the scripts in test/ use the package. Each line of input is a style, a space and a format
 // string. Each line of output is a report on it, in JSON.
+//
+// With the argument "compare", the strings have to be valid, and each line of output lists the
+// indexes of those that can stand in for that one.
 
 import fmtcheck { Format, Style }
 import io
@@ -37,11 +40,28 @@ fn report(source: Str, style: Style) -> Report {
   }
 }
 
+fn read_line(line: Str) -> (Str, Style) {
+  (name, some(source)) = line.cut(' ') else panic("expected a style and a string")
+  (source, Style.from_name(name) else panic("expected percent or brace"))
+}
+
+fn print_stand_ins(formats: [Format]) {
+  for original in formats {
+    var indexes = List<Int>()
+    for index, format in formats {
+      if format.can_stand_in_for(original) { indexes.push(index) }
+    }
+
+    Console.print(json.encode(indexes))
+  }
+}
+
 fn main() {
   input = io.read_stdin().into_text() else panic("expected UTF-8")
-  for line in input.lines() {
-    (name, some(source)) = line.cut(' ') else panic("expected a style and a string")
-    style = Style.from_name(name) else panic("expected percent or brace")
-    Console.print(json.encode(report(source, style)))
+  strings = input.lines().map(read_line)
+  if Env.args() is ["compare"] {
+    print_stand_ins(strings.map(((source, style)) => fmtcheck.parse(source, style)))
+  } else {
+    for (source, style) in strings { Console.print(json.encode(report(source, style))) }
   }
 }

@@ -18,10 +18,15 @@ driver = os.path.join(folder.name, "driver")
 subprocess.run(["stet", "build", "driver/main.stet", "-o", driver], check=True)
 
 
+def ask(strings, *arguments):
+    """Returns the driver's answer for each pair of a style and a string."""
+    lines = "".join(f"{style} {source}\n" for style, source in strings)
+    output = subprocess.run([driver, *arguments], input=lines, capture_output=True, encoding="utf-8", check=True)
+    return map(json.loads, output.stdout.splitlines())
+
+
 def reports(style, sources):
-    lines = "".join(f"{style} {source}\n" for source in sources)
-    output = subprocess.run([driver], input=lines, capture_output=True, encoding="utf-8", check=True)
-    return zip(sources, map(json.loads, output.stdout.splitlines()), strict=True)
+    return zip(sources, ask((style, source) for source in sources), strict=True)
 
 
 def combinations(*parts):
@@ -44,8 +49,12 @@ def snprintf(source, values, kinds):
     def in_c(value, kind):
         if kind == "text":
             return value.encode()
+        if kind == "wide text":
+            return ctypes.c_wchar_p(value)
+        if "(C " not in kind:
+            return ctypes.py_object(value)  # It has no C type, so it can only be left unread.
         if kind.startswith("a float"):
-            return ctypes.c_double(value)
+            return ctypes.c_longdouble(value) if "long" in kind else ctypes.c_double(value)
         return ctypes.c_int(value) if "C int)" in kind else ctypes.c_long(value)
 
     buffer = ctypes.create_string_buffer(1000)
