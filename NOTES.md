@@ -15,6 +15,10 @@
 - **Is `%x` an equivalent of `{:x}`?** It's taken to be, though C prints a negative number as
   unsigned. Refusing every pair that differs on some value would refuse nearly all, so README.md
   lists the values that a translation holds for.
+- **Is `%.1f` an equivalent of `{:.1f}`?** It's taken to be, though only the second takes an
+  integer. Brace style can't ask for a float alone with `f`, so refusing it would refuse them all.
+  The translation's `arguments` asks for a double. It's refused if the string shows that the
+  argument is an integer, as `{0:d} {0:.1f}` does.
 
 ## Rules that always hold
 1. The type that I'm told to pass suits every placeholder that reads the argument, and a width or a

@@ -51,10 +51,11 @@ demo/main.stet is a longer example, which checks a catalog of messages.
 **A translation** prints the same text from the same arguments. `{}` takes any value and `printf`'s `%s` doesn't, so translating it needs `to_percent(assume_text: true)`. C and Python also differ on some values whatever the string says, so between those two it holds for:
 - integers that fit the C type, and aren't negative for `%u`, `%o` and `%x`
 - finite floats, in a locale whose decimal point is "."
-- ASCII text where there's a width, a precision or a `%c`, since C counts bytes
+- floats only, for `%f`, `%e` and `%g`. `{:.1f}` takes an integer too, which has to be made a double for `%.1f`
+- ASCII text where there's a width, a precision or a `%c`, since C counts bytes. That goes for the locale's separator in `%'12d` too
 - widths and precisions that aren't negative, if they come from arguments
 
-It doesn't cover a Python object that pads or prints in a way of its own, as `True` does in `{a:>5}`.
+The translation's `arguments` has the C types to pass. It doesn't cover a Python object that pads or prints in a way of its own, as `True` does in `{a:>5}`.
 
 ## What's proved
 The proofs start from the placeholders as they were read, and from the type that was given to each.

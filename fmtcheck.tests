@@ -187,6 +187,35 @@ fn outline(format: Format) -> List<Text> {
   })
 }
 
+// Returns the type that README.md says to pass to `printf`, for what a brace-style original takes.
+fn type_for_printf(original: Type, assume_text: Bool) -> Type? {
+  match original {
+    :integer(:any_size) => :integer(:int)
+    :character(:any_size) => :character(:int)
+    :number | :float(:any_size) => :float(:double)
+    :text => :text
+    :anything | :text_or_number | :text_or_float if assume_text => :text
+    else => none
+  }
+}
+
+fn check_types(translated: Format, original: Format, assume_text: Bool) {
+  if original.style == :percent {
+    // Brace style takes all that `printf` does, apart from a negative width or precision.
+    amounts = Set.of(original.placeholders().flat_map(each => each.amount_arguments()))
+    expect translated.mismatches_with(original, must_use_all: true)
+      == amounts.keys().map(argument => Mismatch.may_be_negative(argument))
+  } else if original.arguments.any((argument, _) => argument is :name(_)) {
+    expect translated.can_stand_in_for(original, must_use_all: true)
+  } else {
+    expect translated.first_gap() is none and translated.arguments.size == original.arguments.size
+    for argument, expected in original.arguments {
+      expect translated.arguments.get(argument) is some(needed)
+        and needed == type_for_printf(expected, assume_text)
+    }
+  }
+}
+
 fn check_translation(source: Str, style: Style, assume_text: Bool) {
   format = parse(source, style) catch _ { return }
   translated = (if style == :percent {
@@ -200,13 +229,7 @@ fn check_translation(source: Str, style: Style, assume_text: Bool) {
   }
 
   expect outline(translated) == outline(format)
-
-  // Brace style takes all that `printf` does, apart from a negative width or precision.
-  if style == :percent {
-    amounts = Set.of(format.placeholders().flat_map(each => each.amount_arguments()))
-    expect translated.mismatches_with(format, must_use_all: true)
-      == amounts.keys().map(argument => Mismatch.may_be_negative(argument))
-  }
+  check_types(translated, format, assume_text)
 }
 
 test "a translation keeps the text and the arguments, or names a placeholder" (
@@ -217,6 +240,51 @@ test "a translation keeps the text and the arguments, or names a placeholder" (
   for end in 0..=picks.size {
     for size in 1..=min(end, 5) {
       check_translation(joined(picks[end - size..end]), style, assume_text)
+    }
+  }
+}
+
+// Fragments seldom make two placeholders that share an argument, so these try every pair.
+
+const brace_options: List<Str> = [
+  "",
+  "!s",
+  "!r",
+  ":5",
+  ":>5",
+  ":.3",
+  ":+",
+  ":+.3",
+  ":s",
+  ":d",
+  ":x",
+  ":c",
+  ":.1f",
+  ":e",
+  `:{1}s`,
+  `:.{0}f`,
+  `:{}d`,
+]
+
+test "a translation of two brace-style placeholders asks for the right types" {
+  (first, second) = each(("", ""), ("0", "0"), ("0", "1"), ("1", "0"), ("a", "a"), ("a", "b"))
+  assume_text = each(false, true)
+  for one in brace_options {
+    for other in brace_options {
+      check_translation("\{{first}{one}} \{{second}{other}}", :brace, assume_text)
+    }
+  }
+}
+
+const percent_options: List<Str> = [
+  "s", "5s", "r", "d", "ld", "zx", "c", ".1f", "*d", "*1$s", "*1$.*2$f", "'d",
+]
+
+test "a translation of two percent-style placeholders asks for the right types" {
+  (first, second) = each(("", ""), ("1$", "1$"), ("2$", "1$"), ("3$", "2$"), ("(a)", "(a)"))
+  for one in percent_options {
+    for other in percent_options {
+      check_translation("%{first}{one} %{second}{other}", :percent, assume_text: false)
     }
   }
 }
