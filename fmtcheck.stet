@@ -9,6 +9,7 @@ part stand_in, translation
 
 import ./arguments { Call, matches, signature_of, suits }
 import ./errors
+import ./faults { has_feature }
 import ./pieces { escape, split }
 import ./syntax
 import ./to_brace

@@ -216,6 +216,17 @@ fn check_types(translated: Format, original: Format, assume_text: Bool) {
   }
 }
 
+// In percent style, a placeholder's fault doesn't depend on the rest of its string.
+fn first_refused_alone(format: Format) -> TranslationError? {
+  for placeholder in format.placeholders() {
+    _ = parse(placeholder.source, :percent).to_brace() catch TranslationError(error) {
+      return TranslationError { ..error, offset: placeholder.offset }
+    }
+  }
+
+  none
+}
+
 fn check_translation(source: Str, style: Style, assume_text: Bool) {
   format = parse(source, style) catch _ { return }
   translated = (if style == :percent {
@@ -225,6 +236,7 @@ fn check_translation(source: Str, style: Style, assume_text: Bool) {
   }) catch error {
     expect format.placeholders()
       .any(each => each.source == error.placeholder and each.offset == error.offset)
+    if style == :percent { expect error == first_refused_alone(format) }
     return
   }
 

@@ -3,6 +3,7 @@
 
 import ./arguments { Signature }
 import ./errors { Feature }
+import ./faults { has_feature }
 import ./percent
 import ./syntax { Align, Amount, Argument, Conversion, Placeholder }
 import ./types { Type }
@@ -16,7 +17,15 @@ pub data Context {
   assume_text: Bool,
 }
 
+spec fn agrees_with_signature(context: Context) -> Bool {
+  context.has_names == (any argument, _ in context.signature { argument is :name(_) })
+    and not (context.first_gap is some(gap) and context.signature.has(:position(gap)))
+}
+
 pub fn write(placeholder: Placeholder, context: Context) -> Text fails Feature {
+  proved require agrees_with_signature(context)
+  claim if fails feature { has_feature(placeholder, feature, context.signature) }
+
   refuse_unreachable_arguments(placeholder, context)
   known = context.signature.get(placeholder.argument) else panic("every argument has a type")
   conversion = choose_conversion(placeholder, known, context)
@@ -40,6 +49,9 @@ pub fn write(placeholder: Placeholder, context: Context) -> Text fails Feature {
 }
 
 fn refuse_unreachable_arguments(placeholder: Placeholder, context: Context) {
+  proved require agrees_with_signature(context)
+  claim if fails feature { has_feature(placeholder, feature, context.signature) }
+
   amounts = placeholder.amount_arguments()
   if context.has_names and not amounts.is_empty() { fail Feature.amount_with_names }
   for argument in amounts + [placeholder.argument] {

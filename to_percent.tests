@@ -68,6 +68,54 @@ test "a refusal names its placeholder" {
   }
 }
 
+// Each of these can be translated in a string that ends with `{0:d}{1:s}`, or with `{a:d}{b:s}`.
+const harmless_positions: List<Str> = [`é{{`, `{0}`, `{0:+5}`, `{0:x}`, `{1!s}`, `{1:>{0}.3}`]
+const harmless_names: List<Str> = [`é{{`, `{a}`, `{a:#x}`, `{a:.1f}`, `{b!r}`, `{b:9}`]
+
+const position_faults: List<(Str, Feature)> = [
+  (`{0:b}`, :conversion),
+  (`{0:,}`, :grouping),
+  (`{0:#x}`, :alternate_form),
+  (`{0:+x}`, :sign),
+  (`{2:z.1f}`, :negative_zero),
+  (`{1:^9}`, :alignment),
+  (`{0:*>9}`, :fill),
+  (`{1!r}`, :coercion),
+  (`{2}`, :unknown_type),
+  (`{0:.1f}`, :integer_as_float),
+  (`{1:{0.real}}`, :member),
+  (`{3:s}`, :gap),
+  (`{1:.{3}}`, :gap),
+]
+
+const name_faults: List<(Str, Feature)> = [
+  (`{c:9}`, :unknown_type),
+  (`{c)}`, :name),
+  (`{a.real}`, :member),
+  (`{0:s}`, :position_with_names),
+  (`{b:{a}}`, :amount_with_names),
+]
+
+fn picked(choices: [Str], picks: [u8]) -> Text {
+  picks.map(pick => choices[Int(pick) % choices.size]).join("")
+}
+
+test "a refusal names the one placeholder that's at fault" (
+  before: List<u8>,
+  after: List<u8>,
+  has_names: Bool,
+) {
+  harmless = if has_names { harmless_names } else { harmless_positions }
+  start = picked(harmless, before)
+  end = picked(harmless, after) + if has_names { `{a:d}{b:s}` } else { `{0:d}{1:s}` }
+  expect refused(start + end) is none
+  for (placeholder, feature) in if has_names { name_faults } else { position_faults } {
+    format = parse(start + placeholder + end, :brace)
+    error = TranslationError { placeholder, offset: start.size, feature }
+    expect format.to_percent() fails error
+  }
+}
+
 test "text isn't assumed of an argument that can't be text" {
   expect translated_as_text(`{:+}`) fails TranslationError { feature: :unknown_type, .. }
 }

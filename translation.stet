@@ -6,6 +6,7 @@ part of fmtcheck
 pub fn Format.to_brace(self) -> Format fails TranslationError {
   claim terminates
   claim if succeeds { result.style == :brace }
+  claim if fails error { names_a_fault(error, self) }
 
   if @style == :brace { return self }
   is_numbered = needs_numbers(self)
@@ -19,6 +20,7 @@ pub fn Format.to_brace(self) -> Format fails TranslationError {
 pub fn Format.to_percent(self, assume_text: Bool = false) -> Format fails TranslationError {
   claim terminates
   claim if succeeds { result.style == :percent }
+  claim if fails error { names_a_fault(error, self) }
 
   if @style == :percent { return self }
   context = to_percent.Context {
@@ -57,4 +59,14 @@ fn rewrite(format: Format, style: Style, write: fn(Placeholder) -> Text fails Fe
   }
 
   parse(source, style) catch _ { panic("a translation is always a valid string") }
+}
+
+// Whether the error points to a placeholder that really has the feature that it's refused for.
+spec fn names_a_fault(error: TranslationError, format: Format) -> Bool {
+  any piece in format.pieces {
+    piece is :placeholder(found)
+      and found.source == error.placeholder
+      and found.offset == error.offset
+      and has_feature(found, error.feature, format.arguments)
+  }
 }
