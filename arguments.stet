@@ -18,6 +18,14 @@ pub fn signature_of(pieces: [Piece], style: Style) -> Signature fails ParseError
     every call: Call { not suits(call, pieces, style) }
   }
 
+  claim if fails error {
+    any piece in pieces {
+      piece is :placeholder(found)
+        and found.source == error.placeholder
+        and found.offset == error.offset
+    }
+  }
+
   var signature = Signature()
   for done, piece in pieces {
     invariant every call: Call {

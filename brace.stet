@@ -6,6 +6,7 @@ import scan { Scanner }
 import unicode
 import ./errors { Problem }
 import ./numbering { Numbering, Reference }
+import ./scanning { has_moved_on, is_in_step, read_since }
 import ./syntax { Align, Amount, Argument, Coercion, Conversion, Flags, Number, Placeholder, Sign }
 import ./types { Type }
 
@@ -21,7 +22,13 @@ data Options {
 
 // The scanner has to be at a brace.
 pub fn read_placeholder(edit scanner: Scanner, edit numbering: Numbering) -> Placeholder {
+  proved require is_in_step(scanner)
+  claim has_moved_on(scanner, old scanner)
   claim if succeeds { scanner.remaining() < old scanner.remaining() }
+  claim if succeeds {
+    result.offset == old scanner.offset()
+      and result.source.bytes == read_since(scanner, old scanner)
+  }
 
   offset = scanner.offset()
   if not scanner.eat(`{`) { fail Problem.unmatched_brace }
@@ -62,7 +69,8 @@ pub fn is_name(text: Str) -> Bool { text.find_in(name_ends) is none and not is_a
 fn is_all_digits(text: Str) -> Bool { text.chars.all(unicode.is_digit) }
 
 fn read_argument(edit scanner: Scanner, edit numbering: Numbering) -> Argument {
-  claim scanner.remaining() <= old scanner.remaining()
+  proved require is_in_step(scanner)
+  claim has_moved_on(scanner, old scanner)
 
   written = scanner.eat_until_one_of(name_ends)
   reference: Reference = if is_name(written) {
@@ -80,6 +88,9 @@ fn read_argument(edit scanner: Scanner, edit numbering: Numbering) -> Argument {
 
 // Reads any number of ".attribute" and "[key]".
 fn read_path(edit scanner: Scanner) -> Text {
+  proved require is_in_step(scanner)
+  claim has_moved_on(scanner, old scanner)
+
   start = scanner.offset()
   loop {
     if scanner.eat(".") {
@@ -99,7 +110,8 @@ fn read_coercion(edit scanner: Scanner) -> Coercion {
 }
 
 fn read_options(edit scanner: Scanner, edit numbering: Numbering) -> Options {
-  claim scanner.remaining() <= old scanner.remaining()
+  proved require is_in_step(scanner)
+  claim has_moved_on(scanner, old scanner)
 
   var flags = read_flags(edit scanner)
   width = read_amount(edit scanner, edit numbering)
@@ -122,6 +134,9 @@ fn read_options(edit scanner: Scanner, edit numbering: Numbering) -> Options {
 }
 
 fn read_flags(edit scanner: Scanner) -> Flags {
+  proved require is_in_step(scanner)
+  claim has_moved_on(scanner, old scanner)
+
   var flags = Flags {}, ahead = scanner.rest
   first = ahead.next_char()
   if first is not some('{' | '}') and align_for(ahead.next_char()) is not none {
@@ -160,7 +175,8 @@ fn sign_for(symbol: Char?) -> Sign? {
 }
 
 fn read_amount(edit scanner: Scanner, edit numbering: Numbering) -> Amount? {
-  claim scanner.remaining() <= old scanner.remaining()
+  proved require is_in_step(scanner)
+  claim has_moved_on(scanner, old scanner)
 
   if scanner.eat(`{`) {
     argument = read_argument(edit scanner, edit numbering)

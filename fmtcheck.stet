@@ -10,7 +10,7 @@ part stand_in, translation
 import ./arguments { Call, matches, signature_of, suits }
 import ./errors
 import ./faults { has_feature }
-import ./pieces { escape, split }
+import ./pieces { covers, escape, split }
 import ./syntax
 import ./to_brace
 import ./to_percent
@@ -50,10 +50,12 @@ pub type Format {
   pub readonly arguments: Map<Argument, Type>,
 }
   claim every call: Call { matches(call, @arguments) == suits(call, @pieces, @style) }
+  claim covers(@pieces, @source, @style)
 
 pub fn parse(source: Str, style: Style) -> Format fails ParseError {
   claim terminates
   claim if succeeds { result.source == source and result.style == style }
+  claim if fails error { appears_at(source, error.placeholder, error.offset) }
 
   (pieces, is_numbered) = split(source, style)
   Format { source, style, arguments: signature_of(pieces, style), pieces, is_numbered }

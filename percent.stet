@@ -6,6 +6,7 @@
 import scan { Scanner }
 import ./errors { Problem }
 import ./numbering { Numbering, Reference, WrittenAmount }
+import ./scanning { has_moved_on, is_in_step, read_since }
 import ./syntax { Coercion, Conversion, Flags, Length, Number, Placeholder }
 import ./types { IntegerSize, Type }
 
@@ -18,7 +19,13 @@ data Meaning { conversion: Conversion, expects: Type, coercion: Coercion? = none
 
 // The scanner has to be at the placeholder's "%".
 pub fn read_placeholder(edit scanner: Scanner, edit numbering: Numbering) -> Placeholder {
+  proved require is_in_step(scanner)
+  claim has_moved_on(scanner, old scanner)
   claim if succeeds { scanner.remaining() < old scanner.remaining() }
+  claim if succeeds {
+    result.offset == old scanner.offset()
+      and result.source.bytes == read_since(scanner, old scanner)
+  }
 
   offset = scanner.offset()
   _ = scanner.eat("%")
@@ -64,6 +71,9 @@ pub fn is_name(text: Str) -> Bool {
 
 // Reads up to the parenthesis that matches one that was just read.
 fn read_name(edit scanner: Scanner) -> Text {
+  proved require is_in_step(scanner)
+  claim has_moved_on(scanner, old scanner)
+
   var name = "", depth = 0
   while scanner.next() is some(char) {
     if char == ')' and depth == 0 { return name }
@@ -77,6 +87,9 @@ fn read_name(edit scanner: Scanner) -> Text {
 
 // Reads "2$" if that comes next. Digits with no "$" are left, since they're flags or a width.
 fn read_position(edit scanner: Scanner) -> Reference {
+  proved require is_in_step(scanner)
+  claim has_moved_on(scanner, old scanner)
+
   end = scanner.rest.bytes.skip(0, digits)
   if end == 0 or scanner.rest.get(end) != '$' { return :automatic }
   written = scanner.eat_while(digits)
@@ -97,6 +110,9 @@ fn parse_flags(written: Str) -> Flags {
 }
 
 fn read_amount(edit scanner: Scanner) -> WrittenAmount? {
+  proved require is_in_step(scanner)
+  claim has_moved_on(scanner, old scanner)
+
   if scanner.eat("*") { return :from_argument(read_position(edit scanner)) }
   written = scanner.eat_while(digits)
   if written.is_empty() { none } else { :fixed(parse_number(written)) }
@@ -108,6 +124,9 @@ fn parse_number(written: Str) -> Number {
 }
 
 fn read_length(edit scanner: Scanner) -> Length? {
+  proved require is_in_step(scanner)
+  claim has_moved_on(scanner, old scanner)
+
   for length in Length.all {
     if scanner.eat(length.letters) { return length }
   }

@@ -5,6 +5,7 @@ import ./brace
 import ./errors { ParseError }
 import ./numbering { Numbering }
 import ./percent
+import ./scanning { has_moved_on, is_in_step, read_since }
 import ./syntax { Piece, Placeholder, Style }
 
 const percent_markers = ascii_set("%")
@@ -13,12 +14,16 @@ const brace_markers = ascii_set(`{}`)
 // Returns the pieces, and whether their positions are written out. No literal is empty, or next to
 // another.
 pub fn split(source: Str, style: Style) -> (List<Piece>, Bool) fails ParseError {
+  claim if succeeds { covers(result.0, source, style) }
+  claim if fails error { appears_at(source, error.placeholder, error.offset) }
+
   var scanner = scan.new(source), numbering = Numbering.new(style), pieces = List<Piece>()
-  markers = if style == :percent { percent_markers } else { brace_markers }
   loop {
+    invariant is_in_step(scanner) and scanner.text == source and numbering.style == style
+    invariant covers(pieces, source.bytes[..scanner.offset()], style)
     decreases scanner.remaining()
 
-    literal = read_literal(edit scanner, markers)
+    literal = read_literal(edit scanner, style)
     if not literal.is_empty() { pieces.push(:literal(literal)) }
     if scanner.is_at_end() { return (pieces, numbering.has_numbered) }
     pieces.push(:placeholder(read_placeholder(edit scanner, edit numbering)))
@@ -26,7 +31,18 @@ pub fn split(source: Str, style: Style) -> (List<Piece>, Bool) fails ParseError 
 }
 
 fn read_placeholder(edit scanner: scan.Scanner, edit numbering: Numbering) -> Placeholder {
+  proved require is_in_step(scanner)
+  claim has_moved_on(scanner, old scanner)
   claim if succeeds { scanner.remaining() < old scanner.remaining() }
+  claim if succeeds {
+    result.offset == old scanner.offset()
+      and result.source.bytes == read_since(scanner, old scanner)
+  }
+
+  claim if fails error {
+    error.offset == old scanner.offset()
+      and appears_at(scanner.text, error.placeholder, error.offset)
+  }
 
   offset = scanner.offset()
   rest = scanner.rest
@@ -41,11 +57,17 @@ fn read_placeholder(edit scanner: scan.Scanner, edit numbering: Numbering) -> Pl
 }
 
 // Reads up to the next marker that isn't doubled. A doubled one stands for itself.
-fn read_literal(edit scanner: scan.Scanner, markers: AsciiSet) -> Text {
-  claim scanner.remaining() <= old scanner.remaining()
+fn read_literal(edit scanner: scan.Scanner, style: Style) -> Text {
+  proved require is_in_step(scanner)
+  claim has_moved_on(scanner, old scanner)
+  claim escaped(result, style) == read_since(scanner, old scanner)
 
+  markers = if style == :percent { percent_markers } else { brace_markers }
   var literal = ""
   loop {
+    invariant has_moved_on(scanner, old scanner)
+    invariant escaped(literal, style) == read_since(scanner, old scanner)
+
     literal.add(scanner.eat_until_one_of(markers))
     marker = scanner.peek() else return literal
     if not scanner.eat("{marker}{marker}") { return literal }
@@ -59,4 +81,29 @@ pub fn escape(text: Str, style: Style) -> Text {
     :percent => text.replace("%", "%%")
     :brace => text.replace(`{`, `{{`).replace(`}`, `}}`)
   }
+}
+
+// Whether the pieces, written out in order, are the source, with each placeholder at its offset.
+pub spec fn covers(pieces: [Piece], source: [u8], style: Style) -> Bool {
+  written(pieces, style) == source and every index, piece in pieces {
+    if piece is :placeholder(found) {
+      found.offset == written(pieces[..index], style).size
+        and appears_at(source, found.source, found.offset)
+    }
+  }
+}
+
+spec fn written(pieces: [Piece], style: Style) -> [u8] {
+  pieces.flat_map(piece => match piece {
+    :literal(text) => escaped(text, style)
+    :placeholder(placeholder) => placeholder.source.bytes
+  })
+}
+
+spec fn escaped(text: [u8], style: Style) -> [u8] {
+  text.flat_map(byte => if is_marker(byte, style) { [byte, byte] } else { [byte] })
+}
+
+spec fn is_marker(byte: u8, style: Style) -> Bool {
+  if style == :percent { byte == '%' } else { byte is '{' | '}' }
 }
