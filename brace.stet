@@ -9,6 +9,7 @@ import ./numbering { Numbering, Reference }
 import ./scanning { has_moved_on, is_in_step, read_since }
 import ./syntax { Align, Amount, Argument, Coercion, Conversion, Flags, Number, Placeholder, Sign }
 import ./types { Type }
+import ./written { has_amount, is_written, is_written_at }
 
 const name_ends = ascii_set(`.[!:{}`)
 
@@ -28,6 +29,13 @@ pub fn read_placeholder(edit scanner: Scanner, edit numbering: Numbering) -> Pla
   claim if succeeds {
     result.offset == old scanner.offset()
       and result.source.bytes == read_since(scanner, old scanner)
+  }
+
+  claim numbering.follows(old numbering)
+  claim if succeeds {
+    every is_numbered: Bool {
+      if numbering.allows(is_numbered) { is_written(result, scanner.text, :brace, is_numbered) }
+    }
   }
 
   offset = scanner.offset()
@@ -53,6 +61,8 @@ pub fn read_placeholder(edit scanner: Scanner, edit numbering: Numbering) -> Pla
 
 // Returns the text up to the brace that closes the first one, to quote in an error.
 pub fn extent(text: Str) -> Str {
+  claim appears_at(text, result, 0)
+
   var depth = 0
   for at, byte in text.bytes {
     if byte == '{' { depth += 1 }
@@ -71,6 +81,14 @@ fn is_all_digits(text: Str) -> Bool { text.chars.all(unicode.is_digit) }
 fn read_argument(edit scanner: Scanner, edit numbering: Numbering) -> Argument {
   proved require is_in_step(scanner)
   claim has_moved_on(scanner, old scanner)
+  claim numbering.follows(old numbering)
+  claim if succeeds {
+    every is_numbered: Bool {
+      if numbering.allows(is_numbered) {
+        is_written_at(result, scanner.text, old scanner.offset(), :brace, is_numbered)
+      }
+    }
+  }
 
   written = scanner.eat_until_one_of(name_ends)
   reference: Reference = if is_name(written) {
@@ -110,8 +128,29 @@ fn read_coercion(edit scanner: Scanner) -> Coercion {
 }
 
 fn read_options(edit scanner: Scanner, edit numbering: Numbering) -> Options {
+  spec start = old scanner.offset()
+
   proved require is_in_step(scanner)
+    and scanner.offset() > 0
+    and scanner.text[scanner.offset() - 1] == ':'
   claim has_moved_on(scanner, old scanner)
+  claim numbering.follows(old numbering)
+  claim if succeeds {
+    every is_numbered: Bool {
+      if numbering.allows(is_numbered) {
+        has_amount(result.width, scanner.text, start, scanner.offset(), false, :brace, is_numbered)
+          and has_amount(
+            result.precision,
+            scanner.text,
+            start,
+            scanner.offset(),
+            true,
+            :brace,
+            is_numbered,
+          )
+      }
+    }
+  }
 
   var flags = read_flags(edit scanner)
   width = read_amount(edit scanner, edit numbering)
@@ -136,6 +175,7 @@ fn read_options(edit scanner: Scanner, edit numbering: Numbering) -> Options {
 fn read_flags(edit scanner: Scanner) -> Flags {
   proved require is_in_step(scanner)
   claim has_moved_on(scanner, old scanner)
+  claim scanner.offset() == old scanner.offset() or scanner.text[scanner.offset() - 1] != '.'
 
   var flags = Flags {}, ahead = scanner.rest
   first = ahead.next_char()
@@ -177,6 +217,16 @@ fn sign_for(symbol: Char?) -> Sign? {
 fn read_amount(edit scanner: Scanner, edit numbering: Numbering) -> Amount? {
   proved require is_in_step(scanner)
   claim has_moved_on(scanner, old scanner)
+  claim numbering.follows(old numbering)
+  claim if succeeds and result is some(:from_argument(argument)) {
+    (old scanner).rest.starts_with(`{`)
+      and scanner.offset() > old scanner.offset()
+      and every is_numbered: Bool {
+        if numbering.allows(is_numbered) {
+          is_written_at(argument, scanner.text, old scanner.offset() + 1, :brace, is_numbered)
+        }
+      }
+  }
 
   if scanner.eat(`{`) {
     argument = read_argument(edit scanner, edit numbering)

@@ -15,6 +15,7 @@ import ./syntax
 import ./to_brace
 import ./to_percent
 import ./types
+import ./written { are_all_written }
 
 pub type Style = syntax.Style
 pub type Piece = syntax.Piece
@@ -51,6 +52,7 @@ pub type Format {
 }
   claim every call: Call { matches(call, @arguments) == suits(call, @pieces, @style) }
   claim covers(@pieces, @source, @style)
+  claim are_all_written(@pieces, @source, @style, @is_numbered)
 
 pub fn parse(source: Str, style: Style) -> Format fails ParseError {
   claim terminates

@@ -81,3 +81,15 @@ pub fn Numbering.resolve_amount(edit self, amount: WrittenAmount?) -> Amount? {
     :from_argument(reference) => :from_argument(@resolve(reference))
   }
 }
+
+// Whether the references so far could be those of a string that is, or isn't, numbered.
+pub spec fn Numbering.allows(self, is_numbered: Bool) -> Bool {
+  if is_numbered { @automatic_count == 0 } else { not @has_numbered }
+}
+
+// Whether it has forgotten nothing that an earlier one had accepted.
+pub spec fn Numbering.follows(self, before: Numbering) -> Bool {
+  @style == before.style
+    and @automatic_count >= before.automatic_count
+    and (@has_numbered or not before.has_numbered)
+}

@@ -9,6 +9,7 @@ import ./numbering { Numbering, Reference, WrittenAmount }
 import ./scanning { has_moved_on, is_in_step, read_since }
 import ./syntax { Coercion, Conversion, Flags, Length, Number, Placeholder }
 import ./types { IntegerSize, Type }
+import ./written { has_number_at, is_written }
 
 const digits = ascii_set("0123456789")
 const printf_flags = ascii_set("-+ #0'")
@@ -20,11 +21,20 @@ data Meaning { conversion: Conversion, expects: Type, coercion: Coercion? = none
 // The scanner has to be at the placeholder's "%".
 pub fn read_placeholder(edit scanner: Scanner, edit numbering: Numbering) -> Placeholder {
   proved require is_in_step(scanner)
+    and scanner.rest.starts_with("%")
+    and numbering.style == :percent
   claim has_moved_on(scanner, old scanner)
   claim if succeeds { scanner.remaining() < old scanner.remaining() }
   claim if succeeds {
     result.offset == old scanner.offset()
       and result.source.bytes == read_since(scanner, old scanner)
+  }
+
+  claim numbering.follows(old numbering)
+  claim if succeeds {
+    every is_numbered: Bool {
+      if numbering.allows(is_numbered) { is_written(result, scanner.text, :percent, is_numbered) }
+    }
   }
 
   offset = scanner.offset()
@@ -37,9 +47,17 @@ pub fn read_placeholder(edit scanner: Scanner, edit numbering: Numbering) -> Pla
 
   is_named = reference is :named(_)
   flags = parse_flags(scanner.eat_while(if is_named { python_flags } else { printf_flags }))
+  spec width_at = scanner.offset()
+  prove width_at > offset and (is_named or scanner.text[width_at - 1] != '.')
   written_width = read_amount(edit scanner)
+  spec precision_at = scanner.offset() + 1
+  prove if written_width is some(:from_argument(_)) { scanner.text[width_at] == '*' }
   var written_precision: WrittenAmount? = none
   if scanner.eat(".") { written_precision = read_amount(edit scanner) else :fixed(0) }
+  prove if written_precision is some(:from_argument(_)) {
+    scanner.text[precision_at] == '*' and scanner.text[precision_at - 1] == '.'
+  }
+
   length = read_length(edit scanner)
   letter = scanner.next() else fail Problem.unfinished
   meaning = if is_named { python_meaning(letter, length) } else { printf_meaning(letter, length) }
@@ -89,6 +107,13 @@ fn read_name(edit scanner: Scanner) -> Text {
 fn read_position(edit scanner: Scanner) -> Reference {
   proved require is_in_step(scanner)
   claim has_moved_on(scanner, old scanner)
+  claim if succeeds {
+    if has_number_at(scanner.text, old scanner.offset(), :percent) {
+      result is :numbered(_) and scanner.text[scanner.offset() - 1] == '$'
+    } else {
+      result is :automatic and scanner.offset() == old scanner.offset()
+    }
+  }
 
   end = scanner.rest.bytes.skip(0, digits)
   if end == 0 or scanner.rest.get(end) != '$' { return :automatic }
@@ -112,6 +137,12 @@ fn parse_flags(written: Str) -> Flags {
 fn read_amount(edit scanner: Scanner) -> WrittenAmount? {
   proved require is_in_step(scanner)
   claim has_moved_on(scanner, old scanner)
+  claim if succeeds and result is some(:from_argument(reference)) {
+    (old scanner).rest.starts_with("*")
+      and reference is not :named(_)
+      and (reference is :numbered(_))
+        == has_number_at(scanner.text, old scanner.offset() + 1, :percent)
+  }
 
   if scanner.eat("*") { return :from_argument(read_position(edit scanner)) }
   written = scanner.eat_while(digits)

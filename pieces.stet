@@ -7,6 +7,7 @@ import ./numbering { Numbering }
 import ./percent
 import ./scanning { has_moved_on, is_in_step, read_since }
 import ./syntax { Piece, Placeholder, Style }
+import ./written { are_all_written, is_written }
 
 const percent_markers = ascii_set("%")
 const brace_markers = ascii_set(`{}`)
@@ -15,12 +16,17 @@ const brace_markers = ascii_set(`{}`)
 // another.
 pub fn split(source: Str, style: Style) -> (List<Piece>, Bool) fails ParseError {
   claim if succeeds { covers(result.0, source, style) }
+  claim if succeeds { are_all_written(result.0, source, style, result.1) }
   claim if fails error { appears_at(source, error.placeholder, error.offset) }
 
   var scanner = scan.new(source), numbering = Numbering.new(style), pieces = List<Piece>()
   loop {
     invariant is_in_step(scanner) and scanner.text == source and numbering.style == style
     invariant covers(pieces, source.bytes[..scanner.offset()], style)
+    invariant every is_numbered: Bool {
+      if numbering.allows(is_numbered) { are_all_written(pieces, source, style, is_numbered) }
+    }
+
     decreases scanner.remaining()
 
     literal = read_literal(edit scanner, style)
@@ -31,12 +37,21 @@ pub fn split(source: Str, style: Style) -> (List<Piece>, Bool) fails ParseError 
 }
 
 fn read_placeholder(edit scanner: scan.Scanner, edit numbering: Numbering) -> Placeholder {
-  proved require is_in_step(scanner)
+  proved require is_in_step(scanner) and is_at_marker(scanner, numbering.style)
   claim has_moved_on(scanner, old scanner)
   claim if succeeds { scanner.remaining() < old scanner.remaining() }
   claim if succeeds {
     result.offset == old scanner.offset()
       and result.source.bytes == read_since(scanner, old scanner)
+  }
+
+  claim numbering.follows(old numbering)
+  claim if succeeds {
+    every is_numbered: Bool {
+      if numbering.allows(is_numbered) {
+        is_written(result, scanner.text, numbering.style, is_numbered)
+      }
+    }
   }
 
   claim if fails error {
@@ -61,6 +76,7 @@ fn read_literal(edit scanner: scan.Scanner, style: Style) -> Text {
   proved require is_in_step(scanner)
   claim has_moved_on(scanner, old scanner)
   claim escaped(result, style) == read_since(scanner, old scanner)
+  claim scanner.is_at_end() or is_at_marker(scanner, style)
 
   markers = if style == :percent { percent_markers } else { brace_markers }
   var literal = ""
@@ -85,15 +101,15 @@ pub fn escape(text: Str, style: Style) -> Text {
 
 // Whether the pieces, written out in order, are the source, with each placeholder at its offset.
 pub spec fn covers(pieces: [Piece], source: [u8], style: Style) -> Bool {
-  written(pieces, style) == source and every index, piece in pieces {
+  spelled(pieces, style) == source and every index, piece in pieces {
     if piece is :placeholder(found) {
-      found.offset == written(pieces[..index], style).size
+      found.offset == spelled(pieces[..index], style).size
         and appears_at(source, found.source, found.offset)
     }
   }
 }
 
-spec fn written(pieces: [Piece], style: Style) -> [u8] {
+spec fn spelled(pieces: [Piece], style: Style) -> [u8] {
   pieces.flat_map(piece => match piece {
     :literal(text) => escaped(text, style)
     :placeholder(placeholder) => placeholder.source.bytes
@@ -102,6 +118,10 @@ spec fn written(pieces: [Piece], style: Style) -> [u8] {
 
 spec fn escaped(text: [u8], style: Style) -> [u8] {
   text.flat_map(byte => if is_marker(byte, style) { [byte, byte] } else { [byte] })
+}
+
+spec fn is_at_marker(scanner: scan.Scanner, style: Style) -> Bool {
+  scanner.rest.size > 0 and is_marker(scanner.rest[0], style)
 }
 
 spec fn is_marker(byte: u8, style: Style) -> Bool {
