@@ -9,7 +9,9 @@ import ./numbering { Numbering, Reference }
 import ./scanning { has_moved_on, is_in_step, read_since }
 import ./syntax { Align, Amount, Argument, Coercion, Conversion, Flags, Number, Placeholder, Sign }
 import ./types { Type }
-import ./written { has_amount, is_written, is_written_at }
+import ./written {
+  amount_position, has_amount, is_written, is_written_at, position_of, positions_of,
+}
 
 const name_ends = ascii_set(`.[!:{}`)
 
@@ -32,6 +34,10 @@ pub fn read_placeholder(edit scanner: Scanner, edit numbering: Numbering) -> Pla
   }
 
   claim numbering.follows(old numbering)
+  claim if succeeds {
+    numbering.gave(positions_of(result, :brace), since: old numbering)
+  }
+
   claim if succeeds {
     every is_numbered: Bool {
       if numbering.allows(is_numbered) { is_written(result, scanner.text, :brace, is_numbered) }
@@ -82,6 +88,7 @@ fn read_argument(edit scanner: Scanner, edit numbering: Numbering) -> Argument {
   proved require is_in_step(scanner)
   claim has_moved_on(scanner, old scanner)
   claim numbering.follows(old numbering)
+  claim if succeeds { numbering.gave(position_of(result), since: old numbering) }
   claim if succeeds {
     every is_numbered: Bool {
       if numbering.allows(is_numbered) {
@@ -135,6 +142,13 @@ fn read_options(edit scanner: Scanner, edit numbering: Numbering) -> Options {
     and scanner.text[scanner.offset() - 1] == ':'
   claim has_moved_on(scanner, old scanner)
   claim numbering.follows(old numbering)
+  claim if succeeds {
+    numbering.gave(
+      amount_position(result.width) + amount_position(result.precision),
+      since: old numbering,
+    )
+  }
+
   claim if succeeds {
     every is_numbered: Bool {
       if numbering.allows(is_numbered) {
@@ -218,6 +232,10 @@ fn read_amount(edit scanner: Scanner, edit numbering: Numbering) -> Amount? {
   proved require is_in_step(scanner)
   claim has_moved_on(scanner, old scanner)
   claim numbering.follows(old numbering)
+  claim if succeeds {
+    numbering.gave(amount_position(result), since: old numbering)
+  }
+
   claim if succeeds and result is some(:from_argument(argument)) {
     (old scanner).rest.starts_with(`{`)
       and scanner.offset() > old scanner.offset()

@@ -15,7 +15,7 @@ import ./syntax
 import ./to_brace
 import ./to_percent
 import ./types
-import ./written { are_all_written }
+import ./written { are_all_written, fits_numbering, positions_in }
 
 pub type Style = syntax.Style
 pub type Piece = syntax.Piece
@@ -53,6 +53,7 @@ pub type Format {
   claim every call: Call { matches(call, @arguments) == suits(call, @pieces, @style) }
   claim covers(@pieces, @source, @style)
   claim are_all_written(@pieces, @source, @style, @is_numbered)
+  claim fits_numbering(positions_in(@pieces, @style), @is_numbered)
 
 pub fn parse(source: Str, style: Style) -> Format fails ParseError {
   claim terminates

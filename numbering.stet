@@ -93,3 +93,12 @@ pub spec fn Numbering.follows(self, before: Numbering) -> Bool {
     and @automatic_count >= before.automatic_count
     and (@has_numbered or not before.has_numbered)
 }
+
+// Whether these are the positions that it has handed out since then.
+pub spec fn Numbering.gave(self, positions: [Int], since: Numbering) -> Bool {
+  if @has_numbered {
+    since.has_numbered or positions.size > 0
+  } else {
+    positions == range_list(since.automatic_count, @automatic_count)
+  }
+}

@@ -9,7 +9,7 @@ import ./numbering { Numbering, Reference, WrittenAmount }
 import ./scanning { has_moved_on, is_in_step, read_since }
 import ./syntax { Coercion, Conversion, Flags, Length, Number, Placeholder }
 import ./types { IntegerSize, Type }
-import ./written { has_number_at, is_written }
+import ./written { has_number_at, is_written, positions_of }
 
 const digits = ascii_set("0123456789")
 const printf_flags = ascii_set("-+ #0'")
@@ -31,6 +31,10 @@ pub fn read_placeholder(edit scanner: Scanner, edit numbering: Numbering) -> Pla
   }
 
   claim numbering.follows(old numbering)
+  claim if succeeds {
+    numbering.gave(positions_of(result, :percent), since: old numbering)
+  }
+
   claim if succeeds {
     every is_numbered: Bool {
       if numbering.allows(is_numbered) { is_written(result, scanner.text, :percent, is_numbered) }

@@ -7,7 +7,7 @@ import ./numbering { Numbering }
 import ./percent
 import ./scanning { has_moved_on, is_in_step, read_since }
 import ./syntax { Piece, Placeholder, Style }
-import ./written { are_all_written, is_written }
+import ./written { are_all_written, fits_numbering, is_written, positions_in, positions_of }
 
 const percent_markers = ascii_set("%")
 const brace_markers = ascii_set(`{}`)
@@ -17,12 +17,14 @@ const brace_markers = ascii_set(`{}`)
 pub fn split(source: Str, style: Style) -> (List<Piece>, Bool) fails ParseError {
   claim if succeeds { covers(result.0, source, style) }
   claim if succeeds { are_all_written(result.0, source, style, result.1) }
+  claim if succeeds { fits_numbering(positions_in(result.0, style), result.1) }
   claim if fails error { appears_at(source, error.placeholder, error.offset) }
 
   var scanner = scan.new(source), numbering = Numbering.new(style), pieces = List<Piece>()
   loop {
     invariant is_in_step(scanner) and scanner.text == source and numbering.style == style
     invariant covers(pieces, source.bytes[..scanner.offset()], style)
+    invariant numbering.gave(positions_in(pieces, style), since: Numbering.new(style))
     invariant every is_numbered: Bool {
       if numbering.allows(is_numbered) { are_all_written(pieces, source, style, is_numbered) }
     }
@@ -46,6 +48,10 @@ fn read_placeholder(edit scanner: scan.Scanner, edit numbering: Numbering) -> Pl
   }
 
   claim numbering.follows(old numbering)
+  claim if succeeds {
+    numbering.gave(positions_of(result, numbering.style), since: old numbering)
+  }
+
   claim if succeeds {
     every is_numbered: Bool {
       if numbering.allows(is_numbered) {

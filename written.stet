@@ -60,3 +60,32 @@ pub spec fn has_number_at(text: [u8], at: Int, style: Style) -> Bool {
     :brace => text[at] is not '.' | '[' | '!' | ':' | '{' | '}'
   }
 }
+
+// Returns the positions that the pieces read, in the order in which automatic ones are handed out.
+pub spec fn positions_in(pieces: [Piece], style: Style) -> [Int] {
+  pieces.flat_map(piece => piece_positions(piece, style))
+}
+
+spec fn piece_positions(piece: Piece, style: Style) -> [Int] {
+  :placeholder(found) = piece else return []
+  positions_of(found, style)
+}
+
+pub spec fn positions_of(found: Placeholder, style: Style) -> [Int] {
+  amounts = amount_position(found.width) + amount_position(found.precision)
+  value = position_of(found.argument)
+  if style == :percent { amounts + value } else { value + amounts }
+}
+
+pub spec fn amount_position(amount: Amount?) -> [Int] {
+  if amount is some(:from_argument(argument)) { position_of(argument) } else { [] }
+}
+
+pub spec fn position_of(argument: Argument) -> [Int] {
+  if argument is :position(index) | :member(:position(index), _) { [index] } else { [] }
+}
+
+// A string is only called numbered if it reads a position. Otherwise they count up from 0.
+pub spec fn fits_numbering(positions: [Int], is_numbered: Bool) -> Bool {
+  if is_numbered { positions.size > 0 } else { positions == range_list(0, positions.size) }
+}
