@@ -10,6 +10,7 @@ part stand_in, translation
 import ./arguments { Call, matches, signature_of, suits }
 import ./errors
 import ./faults { has_feature }
+import ./formatters { have_right_types }
 import ./pieces { covers, escape, split }
 import ./syntax
 import ./to_brace
@@ -51,6 +52,7 @@ pub type Format {
   pub readonly arguments: Map<Argument, Type>,
 }
   claim every call: Call { matches(call, @arguments) == suits(call, @pieces, @style) }
+  claim have_right_types(@pieces, @style)
   claim covers(@pieces, @source, @style)
   claim are_all_written(@pieces, @source, @style, @is_numbered)
   claim fits_numbering(positions_in(@pieces, @style), @is_numbered)

@@ -5,6 +5,7 @@
 
 import scan { Scanner }
 import ./errors { Problem }
+import ./formatters { has_right_type }
 import ./numbering { Numbering, Reference, WrittenAmount }
 import ./scanning { has_moved_on, is_in_step, read_since }
 import ./syntax { Coercion, Conversion, Flags, Length, Number, Placeholder }
@@ -29,6 +30,8 @@ pub fn read_placeholder(edit scanner: Scanner, edit numbering: Numbering) -> Pla
     result.offset == old scanner.offset()
       and result.source.bytes == read_since(scanner, old scanner)
   }
+
+  claim if succeeds { has_right_type(result, :percent) }
 
   claim numbering.follows(old numbering)
   claim if succeeds {

@@ -3,6 +3,7 @@
 import scan
 import ./brace
 import ./errors { ParseError }
+import ./formatters { have_right_types, has_right_type }
 import ./numbering { Numbering }
 import ./percent
 import ./scanning { has_moved_on, is_in_step, read_since }
@@ -15,7 +16,10 @@ const brace_markers = ascii_set(`{}`)
 // Returns the pieces, and whether their positions are written out. No literal is empty, or next to
 // another.
 pub fn split(source: Str, style: Style) -> (List<Piece>, Bool) fails ParseError {
-  claim if succeeds { covers(result.0, source, style) }
+  claim if succeeds {
+    covers(result.0, source, style) and have_right_types(result.0, style)
+  }
+
   claim if succeeds { are_all_written(result.0, source, style, result.1) }
   claim if succeeds { fits_numbering(positions_in(result.0, style), result.1) }
   claim if fails error { appears_at(source, error.placeholder, error.offset) }
@@ -46,6 +50,8 @@ fn read_placeholder(edit scanner: scan.Scanner, edit numbering: Numbering) -> Pl
     result.offset == old scanner.offset()
       and result.source.bytes == read_since(scanner, old scanner)
   }
+
+  claim if succeeds { has_right_type(result, numbering.style) }
 
   claim numbering.follows(old numbering)
   claim if succeeds {
