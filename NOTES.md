@@ -49,7 +49,7 @@
 - A flag that C leaves undefined, as in `%05s` or `%#d`, parses but isn't translated. A length that
   it leaves undefined, as in `%hs`, is an error, and so are extensions such as `%m` and `%b`.
 - `{user.name}` reads both `user` and a member of it, which has its own type. A stand-in can only
-  read the members that its original does.
+  read the members that its original does. A key of digits is a number, so `{a[01]}` is `{a[1]}`.
 - A nested placeholder is a whole width or a whole precision. Any other, as in `{:{fill}>8}`, is an
   error. So are options that only an object's own `__format__` knows, as in `{:%Y-%m}`.
 - A translation keeps automatic numbering, unless a width or a precision comes from an argument.

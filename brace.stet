@@ -119,17 +119,32 @@ fn read_path(edit scanner: Scanner) -> Text {
   proved require is_in_step(scanner)
   claim has_moved_on(scanner, old scanner)
 
-  start = scanner.offset()
+  var path = ""
   loop {
     if scanner.eat(".") {
-      if scanner.eat_until_one_of(name_ends).is_empty() { fail Problem.empty_member }
+      attribute = scanner.eat_until_one_of(name_ends)
+      if attribute.is_empty() { fail Problem.empty_member }
+      path.add(".{attribute}")
     } else if scanner.eat("[") {
-      if scanner.eat_until(']').is_empty() { fail Problem.empty_member }
+      key = scanner.eat_until(']')
+      if key.is_empty() { fail Problem.empty_member }
+      path.add("[{plain_key(key)}]")
       if not scanner.eat("]") { fail Problem.unfinished }
     } else {
-      return scanner.text_since(start)
+      return path
     }
   }
+}
+
+// Python reads a key of digits as an integer, so "[01]" and "[١]" are the same member as "[1]".
+fn plain_key(key: Str) -> Text {
+  var digits = ""
+  for char in key.chars {
+    value = unicode.digit_value(char) else return key
+    if value != 0 or not digits.is_empty() { digits.add("{value}") }
+  }
+
+  if digits.is_empty() { "0" } else { digits }
 }
 
 fn read_coercion(edit scanner: Scanner) -> Coercion {

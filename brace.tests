@@ -121,3 +121,10 @@ test "the digits of every script make numbers, and other numerals make names" {
 
   expect only(`{²}`).argument == :name("²")
 }
+
+test "an index is the same member however it's spelled" {
+  expect problem(`{0[1]:d} {0[01]:s}`)
+    == :incompatible_types(:member(:position(0), "[1]"), integer, :text)
+  expect only(`{a[00][٠١٠][01x].02[99999999999]}`).argument
+    == :member(:name("a"), "[0][10][01x].02[99999999999]")
+}
