@@ -16,6 +16,7 @@ const brace_markers = ascii_set(`{}`)
 // Returns the pieces, and whether their positions are written out. No literal is empty, or next to
 // another.
 pub fn split(source: Str, style: Style) -> (List<Piece>, Bool) fails ParseError {
+  claim terminates
   claim if succeeds {
     covers(result.0, source, style) and have_right_types(result.0, style)
   }
