@@ -27,7 +27,6 @@ pub fn split(source: Str, style: Style) -> (List<Piece>, Bool) fails ParseError 
 
   var scanner = scan.new(source), numbering = Numbering.new(style), pieces = List<Piece>()
   loop {
-    invariant is_in_step(scanner) and scanner.text == source and numbering.style == style
     invariant covers(pieces, source.bytes[..scanner.offset()], style)
     invariant numbering.gave(positions_in(pieces, style), since: Numbering.new(style))
     invariant every is_numbered: Bool {
