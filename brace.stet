@@ -7,12 +7,10 @@ import unicode
 import ./errors { Problem }
 import ./formatters { has_right_type }
 import ./numbering { Numbering, Reference }
-import ./scanning { has_moved_on, is_in_step, read_since }
+import ./scanning { has_moved_on, is_in_step, was_read }
 import ./syntax { Align, Amount, Argument, Coercion, Conversion, Flags, Number, Placeholder, Sign }
 import ./types { Type }
-import ./written {
-  amount_position, has_amount, is_written, is_written_at, position_of, positions_of,
-}
+import ./written { amount_position, has_amount, is_written_at, position_of }
 
 const name_ends = ascii_set(`.[!:{}`)
 
@@ -26,25 +24,16 @@ data Options {
 
 // The scanner has to be at a brace.
 pub fn read_placeholder(edit scanner: Scanner, edit numbering: Numbering) -> Placeholder {
-  proved require is_in_step(scanner)
+  proved require is_in_step(scanner) and numbering.style == :brace
   claim has_moved_on(scanner, old scanner)
   claim if succeeds { scanner.remaining() < old scanner.remaining() }
-  claim if succeeds {
-    result.offset == old scanner.offset()
-      and result.source.bytes == read_since(scanner, old scanner)
-  }
-
-  claim if succeeds { has_right_type(result, :brace) }
-
   claim numbering.follows(old numbering)
   claim if succeeds {
-    numbering.gave(positions_of(result, :brace), since: old numbering)
+    was_read(result, old scanner, scanner) and has_right_type(result, :brace)
   }
 
   claim if succeeds {
-    every is_numbered: Bool {
-      if numbering.allows(is_numbered) { is_written(result, scanner.text, :brace, is_numbered) }
-    }
+    numbering.accounts_for(result, scanner.text, since: old numbering)
   }
 
   offset = scanner.offset()

@@ -51,9 +51,14 @@ pub type Format {
   // The type of each argument that's read, in the order in which they're first read.
   pub readonly arguments: Map<Argument, Type>,
 }
+  // The types are what the placeholders need, and each of those is what its formatter takes.
   claim every call: Call { matches(call, @arguments) == suits(call, @pieces, @style) }
   claim have_right_types(@pieces, @style)
+
+  // No text is lost.
   claim covers(@pieces, @source, @style)
+
+  // Numbered and automatic positions are never mixed.
   claim are_all_written(@pieces, @source, @style, @is_numbered)
   claim fits_numbering(positions_in(@pieces, @style), @is_numbered)
 

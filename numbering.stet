@@ -1,7 +1,8 @@
 // Works out which argument each placeholder means, and keeps a string to one way of numbering.
 
 import ./errors { Problem }
-import ./syntax { Amount, Argument, Number, Style }
+import ./syntax { Amount, Argument, Number, Placeholder, Style }
+import ./written { is_written, positions_of }
 
 // An argument as a placeholder writes it. A number counts from 0.
 pub type Reference = automatic | numbered(Number) | named(Text)
@@ -100,5 +101,12 @@ pub spec fn Numbering.gave(self, positions: [Int], since: Numbering) -> Bool {
     since.has_numbered or positions.size > 0
   } else {
     positions == range_list(since.automatic_count, @automatic_count)
+  }
+}
+
+// Whether it handed out all the placeholder's positions, and noted how the text writes each.
+pub spec fn Numbering.accounts_for(self, found: Placeholder, text: [u8], since: Numbering) -> Bool {
+  @gave(positions_of(found, @style), since) and every is_numbered: Bool {
+    if @allows(is_numbered) { is_written(found, text, @style, is_numbered) }
   }
 }

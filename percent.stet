@@ -7,10 +7,10 @@ import scan { Scanner }
 import ./errors { Problem }
 import ./formatters { has_right_type }
 import ./numbering { Numbering, Reference, WrittenAmount }
-import ./scanning { has_moved_on, is_in_step, read_since }
+import ./scanning { has_moved_on, is_in_step, was_read }
 import ./syntax { Coercion, Conversion, Flags, Length, Number, Placeholder }
 import ./types { IntegerSize, Type }
-import ./written { has_number_at, is_written, positions_of }
+import ./written { has_number_at }
 
 const digits = ascii_set("0123456789")
 const printf_flags = ascii_set("-+ #0'")
@@ -26,22 +26,13 @@ pub fn read_placeholder(edit scanner: Scanner, edit numbering: Numbering) -> Pla
     and numbering.style == :percent
   claim has_moved_on(scanner, old scanner)
   claim if succeeds { scanner.remaining() < old scanner.remaining() }
-  claim if succeeds {
-    result.offset == old scanner.offset()
-      and result.source.bytes == read_since(scanner, old scanner)
-  }
-
-  claim if succeeds { has_right_type(result, :percent) }
-
   claim numbering.follows(old numbering)
   claim if succeeds {
-    numbering.gave(positions_of(result, :percent), since: old numbering)
+    was_read(result, old scanner, scanner) and has_right_type(result, :percent)
   }
 
   claim if succeeds {
-    every is_numbered: Bool {
-      if numbering.allows(is_numbered) { is_written(result, scanner.text, :percent, is_numbered) }
-    }
+    numbering.accounts_for(result, scanner.text, since: old numbering)
   }
 
   offset = scanner.offset()
@@ -54,6 +45,8 @@ pub fn read_placeholder(edit scanner: Scanner, edit numbering: Numbering) -> Pla
 
   is_named = reference is :named(_)
   flags = parse_flags(scanner.eat_while(if is_named { python_flags } else { printf_flags }))
+
+  // These steps show where each "*" is, and that only the precision's follows a dot.
   spec width_at = scanner.offset()
   prove width_at > offset and (is_named or scanner.text[width_at - 1] != '.')
   written_width = read_amount(edit scanner)

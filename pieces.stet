@@ -6,9 +6,9 @@ import ./errors { ParseError }
 import ./formatters { have_right_types, has_right_type }
 import ./numbering { Numbering }
 import ./percent
-import ./scanning { has_moved_on, is_in_step, read_since }
+import ./scanning { has_moved_on, is_in_step, read_since, was_read }
 import ./syntax { Piece, Placeholder, Style }
-import ./written { are_all_written, fits_numbering, is_written, positions_in, positions_of }
+import ./written { are_all_written, fits_numbering, positions_in }
 
 const percent_markers = ascii_set("%")
 const brace_markers = ascii_set(`{}`)
@@ -46,24 +46,13 @@ fn read_placeholder(edit scanner: scan.Scanner, edit numbering: Numbering) -> Pl
   proved require is_in_step(scanner) and is_at_marker(scanner, numbering.style)
   claim has_moved_on(scanner, old scanner)
   claim if succeeds { scanner.remaining() < old scanner.remaining() }
-  claim if succeeds {
-    result.offset == old scanner.offset()
-      and result.source.bytes == read_since(scanner, old scanner)
-  }
-
-  claim if succeeds { has_right_type(result, numbering.style) }
-
   claim numbering.follows(old numbering)
   claim if succeeds {
-    numbering.gave(positions_of(result, numbering.style), since: old numbering)
+    was_read(result, old scanner, scanner) and has_right_type(result, numbering.style)
   }
 
   claim if succeeds {
-    every is_numbered: Bool {
-      if numbering.allows(is_numbered) {
-        is_written(result, scanner.text, numbering.style, is_numbered)
-      }
-    }
+    numbering.accounts_for(result, scanner.text, since: old numbering)
   }
 
   claim if fails error {

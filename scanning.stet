@@ -1,6 +1,7 @@
 // What the claims about reading a string need to say of a Scanner.
 
 import scan { Scanner }
+import ./syntax { Placeholder }
 
 // Whether what's left to read is the end of the text. It always is, but scan doesn't claim so.
 pub spec fn is_in_step(scanner: Scanner) -> Bool {
@@ -18,4 +19,9 @@ pub spec fn read_since(scanner: Scanner, before: Scanner) -> [u8] {
   } else {
     []
   }
+}
+
+// Whether the placeholder's offset and source are just what the scanner has passed over.
+pub spec fn was_read(placeholder: Placeholder, before: Scanner, after: Scanner) -> Bool {
+  placeholder.offset == before.offset() and placeholder.source.bytes == read_since(after, before)
 }

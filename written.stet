@@ -45,7 +45,7 @@ pub spec fn is_written_at(
   not is_positional(argument) or has_number_at(text, at, style) == is_numbered
 }
 
-pub spec fn is_positional(argument: Argument) -> Bool {
+spec fn is_positional(argument: Argument) -> Bool {
   argument is :position(_) | :member(:position(_), _)
 }
 
