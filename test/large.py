@@ -20,6 +20,7 @@ CASES = [
     ("percent", "%" + "(" * COUNT, 0, None),
     ("brace", "".join("{%d:d}" % n for n in reversed(numbers)), COUNT, "".join(f"%{n + 1}$d" for n in reversed(numbers))),
     ("brace", "".join("{n%d}" % n for n in numbers), COUNT, "".join(f"%(n{n})s" for n in numbers)),
+    ("brace", "{:{}d}" * COUNT, 2 * COUNT, "".join(f"%{2 * n + 1}$*{2 * n + 2}$d" for n in numbers)),
     ("brace", "{a" + ".b[0]" * COUNT + "}", 2, None),
     ("brace", "{:" * COUNT, 0, None),
 ]
