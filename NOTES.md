@@ -9,7 +9,8 @@
 - **May a stand-in take a width from an integer that the original only prints?** SPEC.md counts a
   width as an integer, and `arguments` says just that. But Python raises on `{0:{1}s}` for
   ("a", -3), which `{0:s} {1:d}` prints, so rule 4 wins and a brace stand-in may not. A percent
-  one may, since `printf` takes a negative width.
+  one may, since `printf` takes a negative width. For the same reason `{1:>{0}s}` can't stand in
+  for `%*s`, though it's its translation.
 - **Is `%s` an equivalent of `{}`?** Not unless the argument is known to be text, since `printf`
   crashes on anything else. The caller can say to assume so.
 - **Is `%x` an equivalent of `{:x}`?** It's taken to be, though C prints a negative number as

@@ -48,6 +48,12 @@ demo/main.stet is a longer example, which checks a catalog of messages.
 
 **A stand-in** may reorder, repeat and restyle arguments, and leave some out. It can't read one that the original doesn't, or ask more of one. In percent style it can't open a gap before one that it reads, as `%2$s` does for `%f %s`. In brace style, where a negative width or precision raises, it can only take one from an argument that a brace-style original takes one from too.
 
+Safe means that it doesn't raise or misread an argument. That leaves out these values:
+- a negative width for a brace-style original. Python happens to read one as a sign in `{0:{1}d}`, but raises in `{0:+{1}d}`
+- a width or a precision that's too large to print
+- an integer that's too large for Python to make a float of, or to write in decimal
+- a Python object that formats itself in a way of its own
+
 **A translation** prints the same text from the same arguments. `{}` takes any value and `printf`'s `%s` doesn't, so translating it needs `to_percent(assume_text: true)`. C and Python also differ on some values whatever the string says, so between those two it holds for:
 - integers that fit the C type, and aren't negative for `%u`, `%o` and `%x`
 - finite floats, in a locale whose decimal point is "."
@@ -55,18 +61,25 @@ demo/main.stet is a longer example, which checks a catalog of messages.
 - ASCII text where there's a width, a precision or a `%c`, since C counts bytes. That goes for the locale's separator in `%'12d` too
 - widths and precisions that aren't negative, if they come from arguments
 
-The translation's `arguments` has the C types to pass. It doesn't cover a Python object that pads or prints in a way of its own, as `True` does in `{a:>5}`.
+The translation's `arguments` has the C types to pass. It doesn't cover a Python object that pads or prints in a way of its own, as `True` does in `{a:>5}`, or a string with a NUL, where `printf` stops.
 
 ## What's proved
-The proofs start from the placeholders as they were read, and from the type that was given to each.
-- A call has the types in `arguments` exactly when it suits every placeholder, where a width or a precision from an argument needs an integer.
-- A string is refused for incompatible types only if no call could suit it.
-- If one string can stand in for another, every call that suits the original suits the stand-in. It's accepted exactly when it follows the rule for a stand-in above.
-- The code that numbers arguments never accepts both numbered and automatic ones. That the parsers send every argument through it is only tested.
+These hold for every string that `parse` accepts, and for every translation.
+- **No text is lost.** Writing out the pieces in order, with each literal's `%` or braces doubled, gives the source, and each placeholder is at its `offset`.
+- **Numbering isn't mixed.** If `is_numbered` is true, the string reads a position, and each that it reads for a value, a width or a precision has a number in the text. If it's false, none has, and they count up from 0 in the formatter's order.
+- **A placeholder's type is just what its formatter takes,** given the conversion, length and options that were read. That's by the rules of C and Python as formatters.stet writes them down.
+- **A call has the types in `arguments` exactly when it suits every placeholder,** where a width or a precision from an argument needs an integer. The step that combines the types refuses a string only if no call could suit it.
+- **A stand-in suits every call that suits its original,** and takes no brace-style width or precision from an argument that the original lets be negative. It's accepted exactly when it follows the rule for a stand-in above. A call is described by its values' types, so this says nothing of how large a number is.
+
+And of refusals and bad input:
+- A `TranslationError` has the text and offset of a placeholder in the string, which has the flag, conversion or kind of argument that its `Feature` is about. A `ParseError` quotes text that's at its offset.
 - Parsing, comparing and translating always end, and no index or sum in them goes out of range, apart from the count of placeholders, which is checked as it runs. They have a few explicit panics, for cases that would be bugs in the package. One checks, on every call, that a translation parses.
 
 ## What's only tested
-- **Reading a placeholder, and giving it its type.** Some 200,000 brace strings are compared with what Python accepts, and 900 percent strings with glibc's parser (test/references.py). C's sizes are checked only by examples.
-- **That a translation prints the same.** Some 25,000 are run through `snprintf` and Python beside their originals, in the C locale.
-- **That the pieces cover the string, and that an error names its placeholder,** on generated strings.
+The scripts in test/ need Python 3.11, gcc, and glibc with its locale sources. They fail without them.
+- **Reading a placeholder:** where it ends, its options, the values of its numbers, and that a valid string is accepted. Some 200,000 brace strings are compared with what Python accepts, 1,200 percent strings with glibc's parser, and every length modifier on every letter with the C type that gcc asks for (test/references.py). That a percent string with both names and positions is refused is proved only of the code that numbers arguments.
+- **That a translation prints the same.** Some 25,000 of one placeholder, and 35,000 of several, are run through `snprintf` and Python beside their originals. `%'d` is also run in three locales that group digits (test/translations.py).
+- **That a translation keeps the literals and the arguments, and asks for the types listed above,** on generated strings and on pairs of placeholders.
+- **That a stand-in really runs.** Some 50,000 accepted pairs are run through Python or `snprintf`, with calls that suit the original (test/stand_ins.py). The strings have up to two placeholders, and no `%p` or `%n`.
+- **That an error blames the right placeholder** where several have the same flag, and that a refused feature really has no equivalent. Faults are planted among harmless placeholders for a translation. A `ParseError`'s choice of placeholder, and the contents of a `Mismatch`, are checked by examples.
 - **Size.** Strings of 500,000 placeholders are parsed, compared and translated, in about a second each (test/large.py).
