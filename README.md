@@ -81,5 +81,5 @@ The scripts in test/ need Python 3.11, gcc, and glibc with its locale sources. T
 - **That a translation prints the same.** Some 25,000 of one placeholder, and 35,000 of several, are run through `snprintf` and Python beside their originals. `%'d` is also run in three locales that group digits (test/translations.py).
 - **That a translation keeps the literals and the arguments, and asks for the types listed above,** on generated strings and on pairs of placeholders.
 - **That a stand-in really runs.** Some 50,000 accepted pairs are run through Python or `snprintf`, with calls that suit the original (test/stand_ins.py). The strings have up to two placeholders, and no `%p` or `%n`.
-- **That an error blames the right placeholder** where several have the same flag, and that a refused feature really has no equivalent. Faults are planted among harmless placeholders for a translation. A `ParseError`'s choice of placeholder, and the contents of a `Mismatch`, are checked by examples.
+- **That an error blames the right placeholder** where several have the same flag. Faults are planted among harmless placeholders for a translation. Which features are refused, a `ParseError`'s choice of placeholder, and the contents of a `Mismatch` are checked by examples.
 - **Size.** Strings of 500,000 placeholders are parsed, compared and translated, in about a second each (test/large.py).
