@@ -55,6 +55,11 @@ test "the styles can be compared with each other" {
     == [:may_be_negative(:position(0))]
 }
 
+test "a stand-in can't read past the end of a buffer that has no NUL" {
+  (stand_in, original) = each(("%*s", "%.*s"), ("%s", "%.4s"), ("%.5ls", "%.4ls"))
+  expect not parse(stand_in, :percent).can_stand_in_for(parse(original, :percent))
+}
+
 test "a stand-in can be made to use every argument" {
   original = parse("%s: %d", :percent)
   expect parse("%s", :percent).mismatches_with(original, must_use_all: true)
