@@ -41,6 +41,16 @@ pub fn Format.can_stand_in_for(self, original: Format, must_use_all: Bool = fals
     }
   }
 
+  // Nor does `printf` run off the end of a buffer that the original stays inside.
+  claim if result and @style == :percent and original.style == :percent {
+    every buffer: Buffer, integers: Map<Argument, Int> {
+      if original.arguments.get(buffer.argument) is some(:text | :wide_text)
+          and stays_inside(original, buffer, integers) {
+        stays_inside(self, buffer, integers)
+      }
+    }
+  }
+
   claim result == is_stand_in(self, original, must_use_all)
 
   @mismatches_with(original, must_use_all).is_empty()
