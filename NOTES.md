@@ -42,8 +42,7 @@
 - `%d`, `%u`, `%x`, `%hd` and `%hhd` all take a C int, and can stand in for each other. `%c` asks
   for more, a character's code.
 - `%d` can't stand in for `{:d}`, nor `%f` for `{:f}`, since nothing says which C type is passed.
-- Text is taken to be a whole string. A C buffer with no NUL, which only `%.*s` can print, isn't a
-  type of its own. A NUL in a format string is ordinary text.
+- A NUL in a format string is ordinary text.
 - `%(n)d` expects an integer and `%(n)c` a character's code, though Python would also let a float
   or a one-character text through.
 - `%n` parses, with a type of its own, so it can only stand in for another `%n`.

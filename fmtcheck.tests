@@ -26,6 +26,13 @@ test percent_mismatches {
   "%(nom)s", "%(name)s"          => [:not_passed(:name("nom"))]
   "%2$s", "%f %s"                => [:skipped(:position(0))]
   "%3$s", "%2$f %3$s"            => [:skipped(:position(1))]
+  "%-8.3s", "%.4s"               => []
+  "%1$.9s %1$s", "%1$s"          => []
+  "%1$.4s", "%1$.4s %1$.2s"      => []
+  "%2$9.*1$s", "%.*s"            => []
+  "%1$s %1$.5s", "%.4s"          => [:may_overread(:position(0))]
+  "%d %.4s", "%.*s"              => [:may_overread(:position(1))]
+  "%3$.*1$s %2$d", "%*.*s"       => [:may_overread(:position(2))]
   "%2147483647$s", ""            => [:not_passed(:position(2147483646))]
 }
 
@@ -84,6 +91,8 @@ test "a mismatch is described in words" {
 
   expect "{Mismatch.may_be_negative(:name("n"))}"
     == `it takes a width or a precision from the argument "n", which the original lets be negative`
+  expect "{Mismatch.may_overread(:position(1))}"
+    == "it may read past the end of the argument at index 1, where the original stops at a precision"
 }
 
 // Random text seldom parses, so these tests join fragments that mean something to one style or

@@ -8,6 +8,7 @@ pub type Mismatch =
   | skipped(Argument)  // A percent-style stand-in leaves it out, but reads a later one.
   | unused(Argument)  // The stand-in leaves it out, and was asked to use every argument.
   | may_be_negative(Argument)  // A brace-style stand-in takes a width or a precision from it.
+  | may_overread(Argument)  // A text that the original only reads as far as a precision.
 
 Mismatch is Shown {
   fn text(self) -> Text {
@@ -21,6 +22,8 @@ Mismatch is Shown {
       :unused(argument) => "it leaves out {argument}"
       :may_be_negative(argument) =>
         "it takes a width or a precision from {argument}, which the original lets be negative"
+      :may_overread(argument) =>
+        "it may read past the end of {argument}, where the original stops at a precision"
     }
   }
 }
@@ -65,7 +68,10 @@ pub fn Format.mismatches_with(
   claim terminates
   claim result.is_empty() == is_stand_in(self, original, must_use_all)
 
-  hazards = unmet_needs(self, original) + new_gaps(self, original) + new_amounts(self, original)
+  hazards = unmet_needs(self, original)
+    + new_gaps(self, original)
+    + new_amounts(self, original)
+    + overreads(self, original)
   if must_use_all { hazards + unused_arguments(self, original) } else { hazards }
 }
 
@@ -158,6 +164,7 @@ spec fn is_stand_in(stand_in: Format, original: Format, must_use_all: Bool) -> B
   asks_no_more(stand_in, original)
     and adds_no_gap(stand_in, original)
     and adds_no_amount(stand_in, original)
+    and reads_no_further(stand_in, original)
     and (uses_all(stand_in, original) or not must_use_all)
 }
 

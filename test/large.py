@@ -13,6 +13,7 @@ numbers = range(COUNT)
 CASES = [
     ("percent", "%s, " * COUNT, COUNT, "{:s}, " * COUNT),
     ("percent", "%*d" * COUNT, 2 * COUNT, "".join("{%d:{%d}d}" % (2 * n + 1, 2 * n) for n in numbers)),
+    ("percent", "".join(f"%1$.{n}s" for n in numbers), 1, "".join("{0:.%ds}" % n for n in numbers)),
     ("percent", "%1$d" * COUNT, 1, "{0:d}" * COUNT),
     ("percent", "%%{" * COUNT, 0, "%{{" * COUNT),
     ("percent", "%" + "-" * COUNT + "5d", 1, "{:<5d}"),
