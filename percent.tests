@@ -101,6 +101,11 @@ test problem {
   "%(a)*d"                  => :mixed_naming
 }
 
+test "printf never reaches a placeholder that follows a NUL" {
+  // It would see only "%2$s", and take the float for the text.
+  expect problem("%2$s\0%1$f") is not none
+}
+
 test "an error names its placeholder" {
   error = ParseError { placeholder: "%-4s", offset: 9, problem: :mixed_numbering }
   expect parse("%1$d and %-4s too", :percent) fails error

@@ -116,6 +116,10 @@ test "a refusal names the one placeholder that's at fault" (
   }
 }
 
+test "a placeholder that follows a NUL isn't translated for printf" {
+  expect refused("\{:d}\0\{:d}") is not none
+}
+
 test "text isn't assumed of an argument that can't be text" {
   expect translated_as_text(`{:+}`) fails TranslationError { feature: :unknown_type, .. }
 }
