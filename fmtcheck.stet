@@ -10,7 +10,7 @@ part buffers, stand_in, translation
 import ./arguments { Call, matches, signature_of, suits }
 import ./errors
 import ./faults { has_feature }
-import ./formatters { have_right_types }
+import ./formatters { are_all_reached, have_right_types }
 import ./pieces { covers, escape, split }
 import ./syntax
 import ./to_brace
@@ -54,6 +54,9 @@ pub type Format {
   // The types are what the placeholders need, and each of those is what its formatter takes.
   claim every call: Call { matches(call, @arguments) == suits(call, @pieces, @style) }
   claim have_right_types(@pieces, @style)
+
+  // The formatter gets as far as each of them.
+  claim are_all_reached(@pieces, @source, @style)
 
   // No text is lost.
   claim covers(@pieces, @source, @style)

@@ -10,6 +10,15 @@ pub spec fn have_right_types(pieces: [Piece], style: Style) -> Bool {
   }
 }
 
+// `printf` stops at the first NUL. Python reads on.
+pub spec fn are_all_reached(pieces: [Piece], source: [u8], style: Style) -> Bool {
+  style == :brace or every piece in pieces {
+    if piece is :placeholder(found) and found.argument is not :name(_) {
+      every at, byte in source { byte != 0 or at >= found.offset }
+    }
+  }
+}
+
 pub spec fn has_right_type(found: Placeholder, style: Style) -> Bool {
   every value: Value {
     admits(found.expects, value) == formatter_takes(found, style, value)
