@@ -42,7 +42,8 @@
 - `%d`, `%u`, `%x`, `%hd` and `%hhd` all take a C int, and can stand in for each other. `%c` asks
   for more, a character's code.
 - `%d` can't stand in for `{:d}`, nor `%f` for `{:f}`, since nothing says which C type is passed.
-- A NUL in a format string is ordinary text.
+- A `printf` placeholder that comes after a NUL is an error, and a brace-style one isn't translated
+  to it, since `printf` stops there. Otherwise a NUL is ordinary text.
 - `%(n)d` expects an integer and `%(n)c` a character's code, though Python would also let a float
   or a one-character text through.
 - `%n` parses, with a type of its own, so it can only stand in for another `%n`.

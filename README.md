@@ -61,18 +61,19 @@ Safe means that it doesn't raise or misread an argument. That leaves out these v
 - ASCII text where there's a width, a precision or a `%c`, since C counts bytes. That goes for the locale's separator in `%'12d` too
 - widths and precisions that aren't negative, if they come from arguments
 
-The translation's `arguments` has the C types to pass. It doesn't cover a Python object that pads or prints in a way of its own, as `True` does in `{a:>5}`, or a string with a NUL, where `printf` stops.
+The translation's `arguments` has the C types to pass. It doesn't cover a Python object that pads or prints in a way of its own, as `True` does in `{a:>5}`, or the literal text after a NUL, where `printf` stops.
 
 ## What's proved
 These hold for every string that `parse` accepts, and for every translation.
 - **No text is lost.** Writing out the pieces in order, with each literal's `%` or braces doubled, gives the source, and each placeholder is at its `offset`.
+- **`printf` reaches every placeholder.** None that's for it comes after a NUL.
 - **Numbering isn't mixed.** If `is_numbered` is true, the string reads a position, and each that it reads for a value, a width or a precision has a number in the text. If it's false, none has, and they count up from 0 in the formatter's order.
 - **A placeholder's type is just what its formatter takes,** given the conversion, length and options that were read. That's by the rules of C and Python as formatters.stet writes them down.
 - **A call has the types in `arguments` exactly when it suits every placeholder,** where a width or a precision from an argument needs an integer. The step that combines the types refuses a string only if no call could suit it.
 - **A stand-in suits every call that suits its original,** and takes no brace-style width or precision from an argument that the original lets be negative. Between percent-style strings, it stays inside any buffer that the original does. It's accepted exactly when it follows the rule for a stand-in above. A call is described by its values' types, so this says nothing of how large a number is.
 
 And of refusals and bad input:
-- A `TranslationError` has the text and offset of a placeholder in the string, which has the flag, conversion or kind of argument that its `Feature` is about. A `ParseError` quotes text that's at its offset.
+- A `TranslationError` has the text and offset of a placeholder in the string, which has the flag, conversion, kind of argument or earlier NUL that its `Feature` is about. A `ParseError` quotes text that's at its offset.
 - Parsing, comparing and translating always end, and no index or sum in them goes out of range, apart from the count of placeholders, which is checked as it runs. They have a few explicit panics, for cases that would be bugs in the package. One checks, on every call, that a translation parses.
 
 ## What's only tested

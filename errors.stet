@@ -20,6 +20,7 @@ pub type Problem =
   | position_zero
   | mixed_numbering
   | mixed_naming
+  | after_nul
   | incompatible_types(Argument, Type, Type)  // What was asked of it earlier, and then here.
 
 ParseError is Shown {
@@ -42,6 +43,7 @@ Problem is Shown {
       :position_zero => "asks for argument 0, but percent style counts from 1"
       :mixed_numbering => "mixes numbered and automatically numbered arguments"
       :mixed_naming => "mixes named and positional arguments, which percent style can't do"
+      :after_nul => "comes after a NUL, where printf stops"
       :incompatible_types(argument, earlier, wanted) => {
         "needs {argument} to be {wanted}, but it's already used as {earlier}"
       }
@@ -71,6 +73,7 @@ pub type Feature =
   | position_with_names
   | amount_with_names
   | gap
+  | after_nul
 
 TranslationError is Shown {
   fn text(self) -> Text {
@@ -99,6 +102,7 @@ Feature is Shown {
       :position_with_names => "percent style can't have both named and positional arguments"
       :amount_with_names => "percent style can't have both names and a width or precision argument"
       :gap => "printf can't step over an earlier argument that's never read"
+      :after_nul => "it comes after a NUL, where printf stops"
     }
   }
 }

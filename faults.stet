@@ -5,8 +5,13 @@ import ./arguments { Signature }
 import ./errors { Feature }
 import ./syntax { Placeholder }
 
-// The signature is that of the placeholder's whole string.
-pub spec fn has_feature(placeholder: Placeholder, feature: Feature, signature: Signature) -> Bool {
+// The source and the signature are those of the placeholder's whole string.
+pub spec fn has_feature(
+  placeholder: Placeholder,
+  feature: Feature,
+  source: [u8],
+  signature: Signature,
+) -> Bool {
   flags = placeholder.flags
   used = placeholder.amount_arguments() + [placeholder.argument]
   has_names = any argument, _ in signature { argument is :name(_) }
@@ -34,5 +39,6 @@ pub spec fn has_feature(placeholder: Placeholder, feature: Feature, signature: S
       argument is :position(index)
         and any gap: Size { gap < index and not signature.has(:position(gap)) }
     }
+    :after_nul => any at, byte in source { byte == 0 and at < placeholder.offset }
   }
 }

@@ -71,7 +71,19 @@ pub fn parse(source: Str, style: Style) -> Format fails ParseError {
   claim if fails error { appears_at(source, error.placeholder, error.offset) }
 
   (pieces, is_numbered) = split(source, style)
+  if style == :percent { refuse_placeholders_after_nul(pieces, source) }
   Format { source, style, arguments: signature_of(pieces, style), pieces, is_numbered }
+}
+
+// `printf` stops at a NUL, so it would read fewer arguments than the string seems to, and might
+// meet a gap. A placeholder with a name is for Python, which reads on.
+fn refuse_placeholders_after_nul(pieces: [Piece], source: Str) {
+  nul = source.bytes.find(0) else return
+  for piece in pieces {
+    if piece is :placeholder(found) and found.argument is not :name(_) and found.offset > nul {
+      fail ParseError { placeholder: found.source, offset: found.offset, problem: :after_nul }
+    }
+  }
 }
 
 pub fn Format.placeholders(self) -> List<Placeholder> {

@@ -127,6 +127,7 @@ const fragments: List<Text> = [
   "r",
   "a",
   "é",
+  "\0",
   " ",
   `{`,
   `}`,

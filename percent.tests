@@ -103,7 +103,8 @@ test problem {
 
 test "printf never reaches a placeholder that follows a NUL" {
   // It would see only "%2$s", and take the float for the text.
-  expect problem("%2$s\0%1$f") is not none
+  expect problem("%2$s\0%1$f") == :after_nul
+  expect problem(each("%s\0text", "%(a)s\0%(b)s")) is none
 }
 
 test "an error names its placeholder" {

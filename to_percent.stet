@@ -10,21 +10,26 @@ import ./types { Type }
 
 // What a placeholder's translation depends on in the rest of its string.
 pub data Context {
+  source: Str,
   signature: read Signature,
   is_numbered: Bool,
   has_names: Bool,
   first_gap: Size?,
+  first_nul: Size?,
   assume_text: Bool,
 }
 
-spec fn agrees_with_signature(context: Context) -> Bool {
+spec fn is_consistent(context: Context) -> Bool {
   context.has_names == (any argument, _ in context.signature { argument is :name(_) })
     and not (context.first_gap is some(gap) and context.signature.has(:position(gap)))
+    and not (context.first_nul is some(nul) and context.source.get(nul) != 0)
 }
 
 pub fn write(placeholder: Placeholder, context: Context) -> Text fails Feature {
-  proved require agrees_with_signature(context)
-  claim if fails feature { has_feature(placeholder, feature, context.signature) }
+  proved require is_consistent(context)
+  claim if fails feature {
+    has_feature(placeholder, feature, context.source, context.signature)
+  }
 
   refuse_unreachable_arguments(placeholder, context)
   known = context.signature.get(placeholder.argument) else panic("every argument has a type")
@@ -49,8 +54,10 @@ pub fn write(placeholder: Placeholder, context: Context) -> Text fails Feature {
 }
 
 fn refuse_unreachable_arguments(placeholder: Placeholder, context: Context) {
-  proved require agrees_with_signature(context)
-  claim if fails feature { has_feature(placeholder, feature, context.signature) }
+  proved require is_consistent(context)
+  claim if fails feature {
+    has_feature(placeholder, feature, context.source, context.signature)
+  }
 
   amounts = placeholder.amount_arguments()
   if context.has_names and not amounts.is_empty() { fail Feature.amount_with_names }
@@ -61,6 +68,7 @@ fn refuse_unreachable_arguments(placeholder: Placeholder, context: Context) {
       :position(index) => {
         if context.has_names { fail Feature.position_with_names }
         if context.first_gap is some(gap) and gap < index { fail Feature.gap }
+        if context.first_nul is some(nul) and nul < placeholder.offset { fail Feature.after_nul }
       }
     }
   }

@@ -117,7 +117,8 @@ test "a refusal names the one placeholder that's at fault" (
 }
 
 test "a placeholder that follows a NUL isn't translated for printf" {
-  expect refused("\{:d}\0\{:d}") is not none
+  expect refused("\{:d}\0\{:d}") == :after_nul
+  expect translated("\{a}\0\{b}") == "%(a)s\0%(b)s"
 }
 
 test "text isn't assumed of an argument that can't be text" {

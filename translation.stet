@@ -24,10 +24,12 @@ pub fn Format.to_percent(self, assume_text: Bool = false) -> Format fails Transl
 
   if @style == :percent { return self }
   context = to_percent.Context {
+    source: @source,
     signature: @arguments,
     is_numbered: needs_numbers(self),
     has_names: @arguments.any((argument, _) => argument is :name(_)),
     first_gap: @first_gap(),
+    first_nul: @source.bytes.find(0),
     assume_text,
   }
 
@@ -67,6 +69,6 @@ spec fn names_a_fault(error: TranslationError, format: Format) -> Bool {
     piece is :placeholder(found)
       and found.source == error.placeholder
       and found.offset == error.offset
-      and has_feature(found, error.feature, format.arguments)
+      and has_feature(found, error.feature, format.source, format.arguments)
   }
 }
