@@ -67,6 +67,12 @@ test "a stand-in can't read past the end of a buffer that has no NUL" {
   expect not parse(stand_in, :percent).can_stand_in_for(parse(original, :percent))
 }
 
+test "a stand-in can't leave unset a count that the program reads afterward" {
+  original = parse("%s%n", :percent)
+  expect not parse("%s", :percent).can_stand_in_for(original)
+  expect not parse(`{}{}`, :brace).can_stand_in_for(original)
+}
+
 test "a stand-in can be made to use every argument" {
   original = parse("%s: %d", :percent)
   expect parse("%s", :percent).mismatches_with(original, must_use_all: true)
