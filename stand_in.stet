@@ -54,6 +54,13 @@ pub fn Format.can_stand_in_for(self, original: Format, must_use_all: Bool = fals
     }
   }
 
+  // Nor is the program left with a count that was never set.
+  claim if result {
+    every argument: Argument {
+      if writes_to(original, argument) { writes_to(self, argument) }
+    }
+  }
+
   claim result == is_stand_in(self, original, must_use_all)
 
   @mismatches_with(original, must_use_all).is_empty()
@@ -202,6 +209,12 @@ spec fn accepts_negatives(format: Format, negative: Set<Argument>) -> Bool {
       not (found.width is some(:from_argument(width)) and negative.has(width))
         and not (found.precision is some(:from_argument(precision)) and negative.has(precision))
     }
+  }
+}
+
+spec fn writes_to(format: Format, argument: Argument) -> Bool {
+  any piece in format.pieces {
+    piece is :placeholder(found) and found.argument == argument and found.expects is :counter(_)
   }
 }
 
