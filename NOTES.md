@@ -46,7 +46,8 @@
   to it, since `printf` stops there. Otherwise a NUL is ordinary text.
 - `%(n)d` expects an integer and `%(n)c` a character's code, though Python would also let a float
   or a one-character text through.
-- `%n` parses, with a type of its own, so it can only stand in for another `%n`.
+- `%n` parses, with a type of its own, so it can only stand in for another `%n`. A stand-in may
+  move it, though that changes the count.
 - A flag that C leaves undefined, as in `%05s` or `%#d`, parses but isn't translated. A length that
   it leaves undefined, as in `%hs`, is an error, and so are extensions such as `%m` and `%b`.
 - `{user.name}` reads both `user` and a member of it, which has its own type. A stand-in can only

@@ -33,6 +33,8 @@ test percent_mismatches {
   "%1$s %1$.5s", "%.4s"          => [:may_overread(:position(0))]
   "%d %.4s", "%.*s"              => [:may_overread(:position(1))]
   "%3$.*1$s %2$d", "%*.*s"       => [:may_overread(:position(2))]
+  "%2$n%1$s", "%s%n"             => []
+  "%s", "%s%n"                   => [:unwritten(:position(1))]
   "%2147483647$s", ""            => [:not_passed(:position(2147483646))]
 }
 
@@ -99,6 +101,8 @@ test "a mismatch is described in words" {
     == `it takes a width or a precision from the argument "n", which the original lets be negative`
   expect "{Mismatch.may_overread(:position(1))}"
     == "it may read past the end of the argument at index 1, where the original stops at a precision"
+  expect "{Mismatch.unwritten(:position(1))}"
+    == "it doesn't write a count to the argument at index 1, as the original does"
 }
 
 // Random text seldom parses, so these tests join fragments that mean something to one style or

@@ -9,6 +9,7 @@ pub type Mismatch =
   | unused(Argument)  // The stand-in leaves it out, and was asked to use every argument.
   | may_be_negative(Argument)  // A brace-style stand-in takes a width or a precision from it.
   | may_overread(Argument)  // A text that the original only reads as far as a precision.
+  | unwritten(Argument)  // The original writes a count to it with %n, and the stand-in doesn't.
 
 Mismatch is Shown {
   fn text(self) -> Text {
@@ -24,6 +25,7 @@ Mismatch is Shown {
         "it takes a width or a precision from {argument}, which the original lets be negative"
       :may_overread(argument) =>
         "it may read past the end of {argument}, where the original stops at a precision"
+      :unwritten(argument) => "it doesn't write a count to {argument}, as the original does"
     }
   }
 }
@@ -79,6 +81,7 @@ pub fn Format.mismatches_with(
     + new_gaps(self, original)
     + new_amounts(self, original)
     + overreads(self, original)
+    + unwritten_counts(self, original)
   if must_use_all { hazards + unused_arguments(self, original) } else { hazards }
 }
 
@@ -156,6 +159,30 @@ fn brace_amounts(format: Format) -> Set<Argument> {
   amounts
 }
 
+// The program goes on to read what %n wrote, so that argument can't be left out.
+fn unwritten_counts(stand_in: Format, original: Format) -> List<Mismatch> {
+  claim result.is_empty() == writes_all_counts(stand_in, original)
+
+  written = counters(stand_in)
+  var mismatches = List<Mismatch>()
+  for argument in counters(original) {
+    if not written.has(argument) { mismatches.push(:unwritten(argument)) }
+  }
+
+  mismatches
+}
+
+fn counters(format: Format) -> Set<Argument> {
+  claim every argument: Argument { result.has(argument) == writes_to(format, argument) }
+
+  var written = Set<Argument>()
+  for piece in format.pieces {
+    if piece is :placeholder(found) and found.expects is :counter(_) { written.add(found.argument) }
+  }
+
+  written
+}
+
 fn unused_arguments(stand_in: Format, original: Format) -> List<Mismatch> {
   claim result.is_empty() == uses_all(stand_in, original)
 
@@ -172,6 +199,7 @@ spec fn is_stand_in(stand_in: Format, original: Format, must_use_all: Bool) -> B
     and adds_no_gap(stand_in, original)
     and adds_no_amount(stand_in, original)
     and reads_no_further(stand_in, original)
+    and writes_all_counts(stand_in, original)
     and (uses_all(stand_in, original) or not must_use_all)
 }
 
@@ -209,6 +237,12 @@ spec fn accepts_negatives(format: Format, negative: Set<Argument>) -> Bool {
       not (found.width is some(:from_argument(width)) and negative.has(width))
         and not (found.precision is some(:from_argument(precision)) and negative.has(precision))
     }
+  }
+}
+
+spec fn writes_all_counts(stand_in: Format, original: Format) -> Bool {
+  every argument: Argument {
+    if writes_to(original, argument) { writes_to(stand_in, argument) }
   }
 }
 
