@@ -75,6 +75,12 @@ test "a stand-in can't leave unset a count that the program reads afterward" {
   expect not parse(`{}{}`, :brace).can_stand_in_for(original)
 }
 
+test "a stand-in can't raise on a negative width that its original prints with" {
+  // Given (5, -3), the original's options become "-3f", which is a sign and a width.
+  stand_in = each(`{0:+{1}f}`, `{0:0{1}f}`, `{0:.{1}f}`, `{0!s:{1}}`)
+  expect not parse(stand_in, :brace).can_stand_in_for(parse(`{0:{1}f}`, :brace))
+}
+
 test "a stand-in can be made to use every argument" {
   original = parse("%s: %d", :percent)
   expect parse("%s", :percent).mismatches_with(original, must_use_all: true)
