@@ -10,7 +10,7 @@ part buffers, stand_in, translation
 import ./arguments { Call, matches, signature_of, suits }
 import ./errors
 import ./faults { has_feature }
-import ./formatters { are_all_reached, have_right_types }
+import ./formatters { are_all_reached, have_right_types, takes_negative_width }
 import ./pieces { covers, escape, split }
 import ./syntax
 import ./to_brace

@@ -98,6 +98,16 @@ spec fn str_format_takes(found: Placeholder, value: Value) -> Bool {
   }
 }
 
+// Python pastes a nested width into the options, so a "-" is read as the sign, if it lands where a
+// sign goes and the value may have one.
+pub spec fn takes_negative_width(found: Placeholder, passed: Value?) -> Bool {
+  value = passed else return false
+  flags = found.flags
+  flags.sign is none
+    and not (flags.hides_negative_zero or flags.is_alternate or flags.pads_with_zeros)
+    and str_format_takes(Placeholder { ..found, flags: Flags { ..flags, sign: :minus } }, value)
+}
+
 // Whether the `__format__` of Python's str, int or float takes the placeholder's options.
 
 spec fn str_takes(found: Placeholder) -> Bool {

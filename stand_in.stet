@@ -39,10 +39,13 @@ pub fn Format.can_stand_in_for(self, original: Format, must_use_all: Bool = fals
     }
   }
 
-  // Nor is Python handed a negative width or precision, which it raises on.
+  // Nor does Python raise on a negative width or precision, unless it did for the original.
   claim if result {
-    every negative: Set<Argument> {
-      if accepts_negatives(original, negative) { accepts_negatives(self, negative) }
+    every call: Call, negative: Set<Argument> {
+      if suits(call, original.pieces, original.style)
+          and accepts_negatives(original, call, negative) {
+        accepts_negatives(self, call, negative)
+      }
     }
   }
 
@@ -230,11 +233,13 @@ spec fn is_brace_amount(format: Format, argument: Argument) -> Bool {
   }
 }
 
-// Whether the string can be formatted when these arguments are negative integers.
-spec fn accepts_negatives(format: Format, negative: Set<Argument>) -> Bool {
+// Whether the string can be formatted when these arguments of the call are negative integers.
+spec fn accepts_negatives(format: Format, call: Call, negative: Set<Argument>) -> Bool {
   format.style == :percent or every piece in format.pieces {
     if piece is :placeholder(found) {
-      not (found.width is some(:from_argument(width)) and negative.has(width))
+      not (found.width is some(:from_argument(width))
+          and negative.has(width)
+          and not takes_negative_width(found, call.get(found.argument)))
         and not (found.precision is some(:from_argument(precision)) and negative.has(precision))
     }
   }

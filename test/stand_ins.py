@@ -18,7 +18,7 @@ VALUES = {
     "an integer (C int)": [-3, 0, 200], "an integer (C long)": [-3, 1 << 40], "a character code (C int)": [65],
     "a float (C double)": FLOATS, "a float (C long double)": FLOATS,
 }
-AMOUNTS = [0, 2]  # Brace style has no negative width or precision.
+AMOUNTS = [-3, 0, 2]  # Only Python can say which strings take the negative one.
 
 
 def both_orders(singles, first, second):
@@ -60,7 +60,9 @@ def calls(style, source, report):
     kinds = {field(name): kind for name, kind in report["arguments"]}
     choices = [AMOUNTS if name in amounts else VALUES[kind] for name, kind in kinds.items()]
     for values in itertools.product(*choices):
-        yield dict(zip(kinds, values))
+        call = dict(zip(kinds, values))
+        if all(call[name] >= 0 for name in amounts) or runs_in_python(style, source, call):
+            yield call
 
 
 def is_for_printf(style, source):
@@ -74,6 +76,14 @@ def run_in_python(style, source, call):
     count = max((int(name) + 1 for name in call if name.isdigit()), default=0)
     positional = [call.get(str(index)) for index in range(count)]
     return source % named if style == "percent" else source.format(*positional, **named)
+
+
+def runs_in_python(style, source, call):
+    try:
+        run_in_python(style, source, call)
+        return True
+    except (ValueError, TypeError, OverflowError):
+        return False
 
 
 def run_in_printf(source, call, original_report):
