@@ -38,6 +38,8 @@
 - A width, a precision or a position can be at most 2,147,483,647, which is C's limit.
 - `%2$s` parses though it skips an argument, but `{1:s}` isn't translated to it, since `printf`
   leaves that undefined. A percent stand-in may keep a gap that its percent original has.
+- If a negative width would be read as a sign, as in `{0:{1}d}`, a stand-in can only use it in the
+  same way, as the width of the same value.
 - Names can be mixed with positions in brace style, but not in percent style.
 - `%d`, `%u`, `%x`, `%hd` and `%hhd` all take a C int, and can stand in for each other. `%c` asks
   for more, a character's code.

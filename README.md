@@ -46,10 +46,9 @@ demo/main.stet is a longer example, which checks a catalog of messages.
 
 **Types** are sets of values. `{:.1f}` takes any number and `{:d}` only an integer, so the first can stand in for the second, and an argument that both read is an integer. In `printf` the size counts too, so `%d` and `%ld` are incompatible.
 
-**A stand-in** may reorder, repeat and restyle arguments, and leave out any but one that `%n` writes to. It can't read one that the original doesn't, or ask more of one. In percent style it can't open a gap before one that it reads, as `%2$s` does for `%f %s`, or read further into a text than a percent-style original does, since `%.4s` and `%.*s` may be given a buffer with no NUL. In brace style, where a negative width or precision raises, it can only take one from an argument that a brace-style original takes one from too.
+**A stand-in** may reorder, repeat and restyle arguments, and leave out any but one that `%n` writes to. It can't read one that the original doesn't, or ask more of one. In percent style it can't open a gap before one that it reads, as `%2$s` does for `%f %s`, or read further into a text than a percent-style original does, since `%.4s` and `%.*s` may be given a buffer with no NUL. In brace style it can only take a width or a precision from an argument that a brace-style original takes one from too. A negative one raises, except where Python reads its `-` as a sign, so `{0:+{1}d}` can't stand in for `{0:{1}d}`.
 
 Safe means that it doesn't raise or misread an argument. That leaves out these values:
-- a negative width for a brace-style original. Python happens to read one as a sign in `{0:{1}d}`, but raises in `{0:+{1}d}`
 - a width or a precision that's too large to print
 - an integer that's too large for Python to make a float of, or to write in decimal
 - a Python object that formats itself in a way of its own
@@ -70,7 +69,7 @@ These hold for every string that `parse` accepts, and for every translation.
 - **Numbering isn't mixed.** If `is_numbered` is true, the string reads a position, and each that it reads for a value, a width or a precision has a number in the text. If it's false, none has, and they count up from 0 in the formatter's order.
 - **A placeholder's type is just what its formatter takes,** given the conversion, length and options that were read. That's by the rules of C and Python as formatters.stet writes them down.
 - **A call has the types in `arguments` exactly when it suits every placeholder,** where a width or a precision from an argument needs an integer. The step that combines the types refuses a string only if no call could suit it.
-- **A stand-in suits every call that suits its original,** and takes no brace-style width or precision from an argument that the original lets be negative. Between percent-style strings, it stays inside any buffer that the original does. It writes to every argument that the original's `%n` does. It's accepted exactly when it follows the rule for a stand-in above. A call is described by its values' types, so this says nothing of how large a number is.
+- **A stand-in suits every call that suits its original,** and accepts every negative width or precision that the original does. Between percent-style strings, it stays inside any buffer that the original does. It writes to every argument that the original's `%n` does. It's accepted exactly when it follows the rule for a stand-in above. A call is described by its values' types, so this says nothing of how large a number is.
 
 And of refusals and bad input:
 - A `TranslationError` has the text and offset of a placeholder in the string, which has the flag, conversion, kind of argument or earlier NUL that its `Feature` is about. A `ParseError` quotes text that's at its offset.

@@ -5,7 +5,7 @@ pub module
 // The strings come from translators and from other people's code.
 must only panic explicitly
 
-part buffers, stand_in, translation
+part buffers, negatives, stand_in, translation
 
 import ./arguments { Call, matches, signature_of, suits }
 import ./errors

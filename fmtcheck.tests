@@ -43,7 +43,10 @@ test brace_mismatches {
   `{n} {n:.1f}`, `{n:d}`           => []
   `{user}`, `{user.name}`          => []
   `{0:>{1}s}`, `{0:{1}s}`          => []
-  `{0:.{1}f} {1}`, `{0:{1}f}`      => []
+  `{0:.{1}f} {1}`, `{0:+{1}f}`     => []
+  `{0:<{1}} {1}`, `{0:{1}f}`       => []
+  `{0:.{1}f} {1}`, `{0:{1}f}`      => [:may_be_negative(:position(1))]
+  `{2:{1}}`, `{0:{1}} {2:8}`       => [:may_be_negative(:position(1))]
   `{0:{1}s}`, `{0:s} {1:d}`        => [:may_be_negative(:position(1))]
   `{x:.{n}f}`, `{x:{w}f} {n:d}`    => [:may_be_negative(:name("n"))]
   `{n:d}`, `{n}`                   => [:wrong_type(:name("n"), :anything, :integer(:any_size))]

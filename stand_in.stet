@@ -47,6 +47,15 @@ pub fn Format.can_stand_in_for(self, original: Format, must_use_all: Bool = fals
         accepts_negatives(self, call, negative)
       }
     }
+  } by {
+    prove every call: Call, negative: Set<Argument> {
+      if suits(call, original.pieces, original.style)
+          and accepts_negatives(original, call, negative) {
+        accepts_negatives(self, call, negative)
+      }
+    } by {
+      negatives_carry_over(self, original, call, negative)
+    }
   }
 
   // Nor does `printf` run off the end of a buffer that the original stays inside.
@@ -131,37 +140,6 @@ fn new_gaps(stand_in: Format, original: Format) -> List<Mismatch> {
   mismatches
 }
 
-// `printf` gives a meaning to a negative width or precision, but Python pastes its "-" into the
-// options. So only a brace-style original vouches that an integer isn't negative.
-fn new_amounts(stand_in: Format, original: Format) -> List<Mismatch> {
-  claim result.is_empty() == adds_no_amount(stand_in, original)
-
-  amounts = brace_amounts(stand_in)
-  if amounts.is_empty() { return [] }
-  vouched_for = brace_amounts(original)
-  var mismatches = List<Mismatch>()
-  for argument in amounts {
-    if not vouched_for.has(argument) { mismatches.push(:may_be_negative(argument)) }
-  }
-
-  mismatches
-}
-
-// Returns the arguments that a brace-style string takes its widths and precisions from.
-fn brace_amounts(format: Format) -> Set<Argument> {
-  claim every argument: Argument { result.has(argument) == is_brace_amount(format, argument) }
-
-  var amounts = Set<Argument>()
-  if format.style == :percent { return amounts }
-  for piece in format.pieces {
-    :placeholder(placeholder) = piece else continue
-    if placeholder.width is some(:from_argument(width)) { amounts.add(width) }
-    if placeholder.precision is some(:from_argument(precision)) { amounts.add(precision) }
-  }
-
-  amounts
-}
-
 // The program goes on to read what %n wrote, so that argument can't be left out.
 fn unwritten_counts(stand_in: Format, original: Format) -> List<Mismatch> {
   claim result.is_empty() == writes_all_counts(stand_in, original)
@@ -216,31 +194,6 @@ spec fn adds_no_gap(stand_in: Format, original: Format) -> Bool {
   every index: Size {
     if stand_in.style == :percent and has_gap_at(stand_in, index) {
       original.style == :percent and has_gap_at(original, index)
-    }
-  }
-}
-
-spec fn adds_no_amount(stand_in: Format, original: Format) -> Bool {
-  every argument: Argument {
-    if is_brace_amount(stand_in, argument) { is_brace_amount(original, argument) }
-  }
-}
-
-spec fn is_brace_amount(format: Format, argument: Argument) -> Bool {
-  format.style == :brace and any piece in format.pieces {
-    piece is :placeholder(found)
-      and (found.width == :from_argument(argument) or found.precision == :from_argument(argument))
-  }
-}
-
-// Whether the string can be formatted when these arguments of the call are negative integers.
-spec fn accepts_negatives(format: Format, call: Call, negative: Set<Argument>) -> Bool {
-  format.style == :percent or every piece in format.pieces {
-    if piece is :placeholder(found) {
-      not (found.width is some(:from_argument(width))
-          and negative.has(width)
-          and not takes_negative_width(found, call.get(found.argument)))
-        and not (found.precision is some(:from_argument(precision)) and negative.has(precision))
     }
   }
 }

@@ -33,7 +33,8 @@ def both_orders(singles, first, second):
 
 BRACE = [
     "{@}", "{@!r:>4}", "{@:4}", "{@:.2}", "{@:+.2}", "{@:,}", "{@:.1f}", "{@:d}", "{@:#x}", "{@:c}", "{@:s}",
-    "{@:{&}s}", "{@:{&}d}", "{@:+0{&}}", "{@:.{&}f}",
+    "{@:{&}s}", "{@:{&}d}", "{@:+0{&}}", "{@:.{&}f}", "{@:>{&}}", "{@:{&}c}", "{@!s:{&}}", "{@:#{&}x}",
+    "{@:z{&}f}",
 ]
 PRINTF = ["%@d", "%@hhx", "%@ld", "%@c", "%@.1f", "%@Lg", "%@4s", "%@ls", "%@*&s", "%@.*&f"]
 READ_AS = {
