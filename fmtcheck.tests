@@ -84,6 +84,11 @@ test "a stand-in can't raise on a negative width that its original prints with" 
   expect not parse(stand_in, :brace).can_stand_in_for(parse(`{0:{1}f}`, :brace))
 }
 
+test "a stand-in can't refuse the float or the character that Python's % takes" {
+  (stand_in, original) = each(("%(n)x", "%(n)d"), ("%(n)d", "%(n)c"))
+  expect not parse(stand_in, :percent).can_stand_in_for(parse(original, :percent))
+}
+
 test "a stand-in can be made to use every argument" {
   original = parse("%s: %d", :percent)
   expect parse("%s", :percent).mismatches_with(original, must_use_all: true)

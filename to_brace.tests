@@ -47,6 +47,11 @@ test refused {
   "%()s"           => :name
 }
 
+test "a translation can't refuse the float or the character that Python's % takes" {
+  // The first is from Python's logging, where msecs is a float.
+  expect refused(each("%(msecs)03d", "%(initial)c")) is not none
+}
+
 test "a refusal names its placeholder" {
   error = TranslationError { placeholder: "%10p", offset: 6, feature: :conversion }
   format = parse("%s at %10p", :percent)
