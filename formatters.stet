@@ -44,9 +44,10 @@ spec fn printf_takes(letter: u8, length: Length?, value: Value) -> Bool {
         :char | :short => false  // C passes these as ints.
         else => is_length_of(length, size)
       }
-    :float(size) => letter is 'a' | 'A' | 'e' | 'E' | 'f' | 'F' | 'g' | 'G'
+    :finite_float(size) | :other_float(size) => letter is 'a' | 'A' | 'e' | 'E' | 'f' | 'F' | 'g'
+        | 'G'
       and (size, length) is (:double, none | some(:long)) | (:long_double, some(:long_double))
-    :text => (letter, length) is ('s', none)
+    :one_character | :other_text => (letter, length) is ('s', none)
     :wide_character => (letter, length) is ('c', some(:long)) | ('C', none)
     :wide_text => (letter, length) is ('s', some(:long)) | ('S', none)
     :pointer => (letter, length) is ('p', none)
@@ -69,15 +70,14 @@ spec fn is_length_of(length: Length?, size: IntegerSize) -> Bool {
   }
 }
 
-// Python would also cut a float short for %d, and take a text of one character for %c. NOTES.md
-// doesn't count those.
 spec fn python_percent_takes(letter: u8, value: Value) -> Bool {
   is_integer = value is :character_code(_) | :other_integer(_)
   match letter {
     's' | 'r' | 'a' => true
-    'd' | 'i' | 'o' | 'u' | 'x' | 'X' => is_integer
-    'e' | 'E' | 'f' | 'F' | 'g' | 'G' => is_integer or value is :float(_)
-    'c' => value is :character_code(_)
+    'o' | 'x' | 'X' => is_integer
+    'd' | 'i' | 'u' => is_integer or value is :finite_float(_)  // Its fraction is dropped.
+    'e' | 'E' | 'f' | 'F' | 'g' | 'G' => is_integer or value is :finite_float(_) | :other_float(_)
+    'c' => value is :character_code(_) | :one_character
     else => false
   }
 }
@@ -90,10 +90,10 @@ spec fn str_format_takes(found: Placeholder, value: Value) -> Bool {
   }
 
   match value {
-    :text => str_takes(found)
+    :one_character | :other_text => str_takes(found)
     :character_code(_) => int_takes(found)
     :other_integer(_) => int_takes(found) and found.conversion != :character
-    :float(_) => float_takes(found)
+    :finite_float(_) | :other_float(_) => float_takes(found)
     else => false
   }
 }

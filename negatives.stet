@@ -104,7 +104,8 @@ proof fn negatives_carry_over(
   prove every amount: NestedAmount {
     if nests(original, amount) and negative.has(amount.argument) {
       amount.sign_of is some(value)
-        and call.get(value) is some(:character_code(_) | :other_integer(_) | :float(_))
+        and call.get(value)
+          is some(:character_code(_) | :other_integer(_) | :finite_float(_) | :other_float(_))
     }
   }
 

@@ -102,8 +102,10 @@ pub fn Type.intersection(self, other: Type) -> Type? {
 pub type Value =
   | character_code(IntegerSize)
   | other_integer(IntegerSize)
-  | float(FloatSize)
-  | text
+  | finite_float(FloatSize)
+  | other_float(FloatSize)
+  | one_character
+  | other_text
   | wide_character
   | wide_text
   | pointer
@@ -113,19 +115,20 @@ pub type Value =
 // The meaning of each type.
 pub spec fn admits(expected: Type, value: Value) -> Bool {
   is_integer = value is :character_code(_) | :other_integer(_)
-  is_float = value is :float(_)
+  is_float = value is :finite_float(_) | :other_float(_)
+  is_text = value is :one_character | :other_text
   match expected {
     :anything => true
-    :text_or_number => value is :text or is_integer or is_float
-    :text_or_float => value is :text or is_float
+    :text_or_number => is_text or is_integer or is_float
+    :text_or_float => is_text or is_float
     :number => is_integer or is_float
     :integer(:any_size) => is_integer
     :integer(size) => value == :character_code(size) or value == :other_integer(size)
     :character(:any_size) => value is :character_code(_)
     :character(size) => value == :character_code(size)
     :float(:any_size) => is_float
-    :float(size) => value == :float(size)
-    :text => value is :text
+    :float(size) => value == :finite_float(size) or value == :other_float(size)
+    :text => is_text
     :wide_character => value is :wide_character
     :wide_text => value is :wide_text
     :pointer => value is :pointer
@@ -137,13 +140,13 @@ pub spec fn admits(expected: Type, value: Value) -> Bool {
 spec fn samples(expected: Type) -> (Value, Value) {
   match expected {
     :anything => (:object, :object)
-    :text_or_number => (:text, :other_integer(:any_size))
-    :text_or_float => (:text, :float(:any_size))
-    :number => (:other_integer(:any_size), :float(:any_size))
+    :text_or_number => (:other_text, :other_integer(:any_size))
+    :text_or_float => (:other_text, :other_float(:any_size))
+    :number => (:other_integer(:any_size), :other_float(:any_size))
     :integer(size) => (:other_integer(size), :other_integer(size))
     :character(size) => (:character_code(size), :character_code(size))
-    :float(size) => (:float(size), :float(size))
-    :text => (:text, :text)
+    :float(size) => (:other_float(size), :other_float(size))
+    :text => (:other_text, :other_text)
     :wide_character => (:wide_character, :wide_character)
     :wide_text => (:wide_text, :wide_text)
     :pointer => (:pointer, :pointer)

@@ -21,11 +21,12 @@ def can_format(source, value):
 
 # Every combination of brace options has the type that Python really takes.
 
-SAMPLES = [None, "text", 65, -7, 2.5]
+TEXTS, INTEGERS, FLOATS = ["text", "é"], [65, -7], [2.5, float("inf")]
+SAMPLES = [None] + TEXTS + INTEGERS + FLOATS
 SAMPLES_OF = {
-    "anything": SAMPLES, "text or a number": ["text", 65, -7, 2.5], "text or a float": ["text", 2.5],
-    "a number": [65, -7, 2.5], "an integer": [65, -7], "a character code": [65], "a float": [2.5],
-    "text": ["text"],
+    "anything": SAMPLES, "text or a number": TEXTS + INTEGERS + FLOATS, "text or a float": TEXTS + FLOATS,
+    "a number": INTEGERS + FLOATS, "an integer": INTEGERS, "a character code": [65], "a float": FLOATS,
+    "text": TEXTS,
 }
 
 
@@ -35,6 +36,24 @@ def check_brace_types():
     for source, report in reports("brace", sources):
         expected = [] if report.get("problem") else SAMPLES_OF[report["arguments"][0][1]]
         assert expected == [value for value in SAMPLES if can_format(source, value)], source
+    return len(sources)
+
+
+# So does every percent-style placeholder that has a name.
+
+def can_apply(source, value):
+    try:
+        source % {"a": value}
+        return True
+    except (ValueError, TypeError, OverflowError):
+        return False
+
+
+def check_named_types():
+    sources = combinations(["%(a)"], ["", *"-+ #0'"], ["", "9"], ["", ".3"], ["", "h", "l", "L", "ll", "z"], string.ascii_letters)
+    for source, report in reports("percent", sources):
+        expected = [] if report.get("problem") else SAMPLES_OF[report["arguments"][0][1]]
+        assert expected == [value for value in SAMPLES if can_apply(source, value)], source
     return len(sources)
 
 
@@ -143,4 +162,10 @@ def check_c_types():
     return len(sources)
 
 
-run((check_brace_types, 90_000), (check_brace_syntax, 120_000), (check_printf_types, 1200), (check_c_types, 780))
+run(
+    (check_brace_types, 90_000),
+    (check_named_types, 8000),
+    (check_brace_syntax, 120_000),
+    (check_printf_types, 1200),
+    (check_c_types, 780),
+)
