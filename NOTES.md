@@ -13,6 +13,9 @@
   for `%*s`, though it's its translation.
 - **Is `%s` an equivalent of `{}`?** Not unless the argument is known to be text, since `printf`
   crashes on anything else. The caller can say to assume so.
+- **Is `{n:d}` an equivalent of `%(n)d`?** Not unless the argument is known to be an integer, since
+  it raises on a float, such as the one in logging's `%(msecs)03d`. The caller can say to assume
+  so. That could be the default, since most such arguments are counts.
 - **Is `%x` an equivalent of `{:x}`?** It's taken to be, though C prints a negative number as
   unsigned. Refusing every pair that differs on some value would refuse nearly all, so README.md
   lists the values that a translation holds for.
@@ -46,8 +49,8 @@
 - `%d` can't stand in for `{:d}`, nor `%f` for `{:f}`, since nothing says which C type is passed.
 - A `printf` placeholder that comes after a NUL is an error, and a brace-style one isn't translated
   to it, since `printf` stops there. Otherwise a NUL is ordinary text.
-- `%(n)d` expects an integer and `%(n)c` a character's code, though Python would also let a float
-  or a one-character text through.
+- `%(n)d` takes a finite float too, and `%(n)c` a text of one character, as Python lets them. So
+  `%(n)x` and `{n:d}` can't stand in for `%(n)d`.
 - `%n` parses, with a type of its own, so it can only stand in for another `%n`. A stand-in may
   move it, though that changes the count.
 - A flag that C leaves undefined, as in `%05s` or `%#d`, parses but isn't translated. A length that

@@ -53,7 +53,7 @@ Safe means that it doesn't raise or misread an argument. That leaves out these v
 - an integer that's too large for Python to make a float of, or to write in decimal
 - a Python object that formats itself in a way of its own
 
-**A translation** prints the same text from the same arguments. `{}` takes any value and `printf`'s `%s` doesn't, so translating it needs `to_percent(assume_text: true)`. C and Python also differ on some values whatever the string says, so between those two it holds for:
+**A translation** prints the same text from the same arguments. `{}` takes any value and `printf`'s `%s` doesn't, so translating it needs `to_percent(assume_text: true)`. In the same way `%(n)d` takes a float and `%(n)c` a character, so those need `to_brace(assume_integers: true)`. C and Python also differ on some values whatever the string says, so between those two it holds for:
 - integers that fit the C type, and aren't negative for `%u`, `%o` and `%x`
 - finite floats, in a locale whose decimal point is "."
 - floats only, for `%f`, `%e` and `%g`. `{:.1f}` takes an integer too, which has to be made a double for `%.1f`
@@ -77,7 +77,7 @@ And of refusals and bad input:
 
 ## What's only tested
 The scripts in test/ need Python 3.11, gcc, and glibc with its locale sources. They fail without them.
-- **Reading a placeholder:** where it ends, its options, the values of its numbers, and that a valid string is accepted. Some 200,000 brace strings are compared with what Python accepts, 1,200 percent strings with glibc's parser, and every length modifier on every letter with the C type that gcc asks for (test/references.py). That a percent string with both names and positions is refused is proved only of the code that numbers arguments.
+- **Reading a placeholder:** where it ends, its options, the values of its numbers, and that a valid string is accepted. Some 200,000 brace strings are compared with what Python accepts, 1,200 percent strings with glibc's parser, 8,000 that have names with the values that Python takes, and every length modifier on every letter with the C type that gcc asks for (test/references.py). That a percent string with both names and positions is refused is proved only of the code that numbers arguments.
 - **That a translation prints the same.** Some 25,000 of one placeholder, and 35,000 of several, are run through `snprintf` and Python beside their originals. `%'d` is also run in three locales that group digits (test/translations.py).
 - **That a translation keeps the literals and the arguments, and asks for the types listed above,** on generated strings and on pairs of placeholders.
 - **That a stand-in really runs.** Some 50,000 accepted pairs are run through Python or `snprintf`, with calls that suit the original (test/stand_ins.py). The strings have up to two placeholders, and no `%p` or `%n`.

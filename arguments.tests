@@ -15,6 +15,8 @@ test percent_types {
   "%1$*1$d"                => [(:position(0), int)]
   "%1$d is %1$c"           => [(:position(0), :character(:int))]
   "%(n)s %(n).1f"          => [(:name("n"), :number)]
+  "%(n)d %(n)x"            => [(:name("n"), :integer(:any_size))]
+  "%(n)d %(n)c"            => [(:name("n"), :character(:any_size))]
   "%2147483647$s"          => [(:position(2147483646), :text)]
 }
 

@@ -68,6 +68,7 @@ pub type Feature =
   | coercion
   | unknown_type
   | integer_as_float
+  | non_integer
   | name
   | member
   | position_with_names
@@ -97,6 +98,8 @@ Feature is Shown {
       :unknown_type =>
         "percent style needs a conversion, and its argument's type doesn't settle one"
       :integer_as_float => "printf can't read one argument as both an integer and a float"
+      :non_integer =>
+        "Python's % also takes a float or a text there, and brace style only an integer"
       :name => "the other style would misread its name"
       :member => "percent style can't read an attribute or a key"
       :position_with_names => "percent style can't have both named and positional arguments"

@@ -31,6 +31,8 @@ pub spec fn has_feature(
     :integer_as_float => placeholder.conversion is some(conversion)
       and conversion.is_float()
       and signature.get(placeholder.argument) is some(:integer(_) | :character(_))
+    :non_integer => placeholder.expects is :finite_number | :character_or_code
+      and signature.get(placeholder.argument) is not some(:integer(_) | :character(_))
     :name => any argument in used { argument is :name(_) }
     :member => any argument in used { argument is :member(_, _) }
     :position_with_names => has_names and any argument in used { argument is :position(_) }

@@ -238,27 +238,40 @@ fn type_for_printf(original: Type, assume_text: Bool) -> Type? {
   }
 }
 
-fn check_types(translated: Format, original: Format, assume_text: Bool) {
+fn check_types(translated: Format, original: Format, assumes: Bool) {
   if original.style == :percent {
-    // Brace style takes all that `printf` does, apart from a negative width or precision.
+    // Brace style takes all that percent style does, apart from a negative width or precision, and
+    // what was assumed away.
+    var lost = List<Mismatch>()
+    for argument, expected in original.arguments {
+      if assumes and expected == :finite_number {
+        lost.push(:wrong_type(argument, expected, :integer(:any_size)))
+      } else if assumes and expected == :character_or_code {
+        lost.push(:wrong_type(argument, expected, :character(:any_size)))
+      }
+    }
+
     amounts = Set.of(original.placeholders().flat_map(each => each.amount_arguments()))
     expect translated.mismatches_with(original, must_use_all: true)
-      == amounts.keys().map(argument => Mismatch.may_be_negative(argument))
+      == lost + amounts.keys().map(argument => Mismatch.may_be_negative(argument))
   } else if original.arguments.any((argument, _) => argument is :name(_)) {
     expect translated.can_stand_in_for(original, must_use_all: true)
   } else {
     expect translated.first_gap() is none and translated.arguments.size == original.arguments.size
     for argument, expected in original.arguments {
       expect translated.arguments.get(argument) is some(needed)
-        and needed == type_for_printf(expected, assume_text)
+        and needed == type_for_printf(expected, assumes)
     }
   }
 }
 
-// In percent style, a placeholder's fault doesn't depend on the rest of its string.
-fn first_refused_alone(format: Format) -> TranslationError? {
+// In percent style, the rest of the string only matters to a placeholder's fault if it shows that
+// the argument is an integer.
+fn first_refused_alone(format: Format, assume_integers: Bool) -> TranslationError? {
   for placeholder in format.placeholders() {
-    _ = parse(placeholder.source, :percent).to_brace() catch TranslationError(error) {
+    is_integer = assume_integers
+      or format.arguments.get(placeholder.argument) is some(:integer(_) | :character(_))
+    _ = parse(placeholder.source, :percent).to_brace(is_integer) catch TranslationError(error) {
       return TranslationError { ..error, offset: placeholder.offset }
     }
   }
@@ -266,31 +279,31 @@ fn first_refused_alone(format: Format) -> TranslationError? {
   none
 }
 
-fn check_translation(source: Str, style: Style, assume_text: Bool) {
+fn check_translation(source: Str, style: Style, assumes: Bool) {
   format = parse(source, style) catch _ { return }
   translated = (if style == :percent {
-    format.to_brace()
+    format.to_brace(assumes)
   } else {
-    format.to_percent(assume_text)
+    format.to_percent(assumes)
   }) catch error {
     expect format.placeholders()
       .any(each => each.source == error.placeholder and each.offset == error.offset)
-    if style == :percent { expect error == first_refused_alone(format) }
+    if style == :percent { expect error == first_refused_alone(format, assumes) }
     return
   }
 
   expect outline(translated) == outline(format)
-  check_types(translated, format, assume_text)
+  check_types(translated, format, assumes)
 }
 
 test "a translation keeps the text and the arguments, or names a placeholder" (
   picks: List<u8>,
   style: Style,
-  assume_text: Bool,
+  assumes: Bool,
 ) {
   for end in 0..=picks.size {
     for size in 1..=min(end, 5) {
-      check_translation(joined(picks[end - size..end]), style, assume_text)
+      check_translation(joined(picks[end - size..end]), style, assumes)
     }
   }
 }
@@ -319,10 +332,10 @@ const brace_options: List<Str> = [
 
 test "a translation of two brace-style placeholders asks for the right types" {
   (first, second) = each(("", ""), ("0", "0"), ("0", "1"), ("1", "0"), ("a", "a"), ("a", "b"))
-  assume_text = each(false, true)
+  assumes = each(false, true)
   for one in brace_options {
     for other in brace_options {
-      check_translation("\{{first}{one}} \{{second}{other}}", :brace, assume_text)
+      check_translation("\{{first}{one}} \{{second}{other}}", :brace, assumes)
     }
   }
 }
@@ -333,9 +346,10 @@ const percent_options: List<Str> = [
 
 test "a translation of two percent-style placeholders asks for the right types" {
   (first, second) = each(("", ""), ("1$", "1$"), ("2$", "1$"), ("3$", "2$"), ("(a)", "(a)"))
+  assumes = each(false, true)
   for one in percent_options {
     for other in percent_options {
-      check_translation("%{first}{one} %{second}{other}", :percent, assume_text: false)
+      check_translation("%{first}{one} %{second}{other}", :percent, assumes)
     }
   }
 }

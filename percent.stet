@@ -231,7 +231,8 @@ fn python_meaning(letter: Char, length: Length?) -> Meaning {
   // Python's %u prints a sign, as %d does.
   conversion = conversion_for(if letter == 'u' { 'd' } else { letter })
   expects: Type = match conversion {
-    :character => :character(:any_size)
+    :decimal => :finite_number
+    :character => :character_or_code
     :pointer | :count | :hex_float_upper => fail Problem.unknown_conversion(letter)
     else => if conversion.is_float() { :number } else { :integer(:any_size) }
   }

@@ -71,9 +71,10 @@ test expected_type {
   "%n"      => :counter(:int)
   "%hn"     => :counter(:short)
   "%(a)s"   => :anything
-  "%(a)ld"  => :integer(:any_size)
+  "%(a)ld"  => :finite_number
+  "%(a)x"   => :integer(:any_size)
   "%(a).2f" => :number
-  "%(a)c"   => :character(:any_size)
+  "%(a)c"   => :character_or_code
 }
 
 test problem {

@@ -1,5 +1,6 @@
 // Writes a percent-style placeholder in brace style.
 
+import ./arguments { Signature }
 import ./brace
 import ./errors { Feature }
 import ./syntax { Amount, Argument, Conversion, Number, Placeholder }
@@ -21,6 +22,13 @@ pub fn write(placeholder: Placeholder, is_numbered: Bool) -> Text fails Feature 
 
   if not options.is_empty() { text.add(":{options}") }
   text + `}`
+}
+
+// Brace style's "d" and "c" take only an integer. The signature is that of the whole string.
+pub fn refuse_non_integers(placeholder: Placeholder, signature: Signature) {
+  if placeholder.expects is not :finite_number | :character_or_code { return }
+  known = signature.get(placeholder.argument) else panic("every argument has a type")
+  if known is not :integer(_) | :character(_) { fail Feature.non_integer }
 }
 
 fn is_python(placeholder: Placeholder) -> Bool { placeholder.argument is :name(_) }

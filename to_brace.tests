@@ -49,7 +49,12 @@ test refused {
 
 test "a translation can't refuse the float or the character that Python's % takes" {
   // The first is from Python's logging, where msecs is a float.
-  expect refused(each("%(msecs)03d", "%(initial)c")) is not none
+  expect refused(each("%(msecs)03d", "%(initial)c")) == :non_integer
+}
+
+test "they're translated once the argument is known or said to be an integer" {
+  expect translated("%(n)d %(n)x %(c)c %(c)d") == `{n:d} {n:x} {c:c} {c:d}`
+  expect parse("%(n)03d %(c)c", :percent).to_brace(assume_integers: true).source == `{n:03d} {c:c}`
 }
 
 test "a refusal names its placeholder" {

@@ -3,14 +3,22 @@
 part of fmtcheck
 
 // Returns a string in brace style that prints the same text from the same arguments.
-pub fn Format.to_brace(self) -> Format fails TranslationError {
+//
+// Python's "%(n)d" also takes a float, and "%(n)c" a text, which "{n:d}" and "{n:c}" raise on. So
+// they're refused, unless the string shows that the argument is an integer, or `assume_integers`
+// says that every such argument is.
+pub fn Format.to_brace(self, assume_integers: Bool = false) -> Format fails TranslationError {
   claim terminates
   claim if succeeds { result.style == :brace }
   claim if fails error { names_a_fault(error, self) }
 
   if @style == :brace { return self }
   is_numbered = needs_numbers(self)
-  rewrite(self, :brace, placeholder => to_brace.write(placeholder, is_numbered))
+  rewrite(self, :brace, placeholder => {
+    text = to_brace.write(placeholder, is_numbered)
+    if not assume_integers { to_brace.refuse_non_integers(placeholder, @arguments) }
+    text
+  })
 }
 
 // Returns a string in percent style that prints the same text from the same arguments.

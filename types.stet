@@ -28,10 +28,14 @@ pub type Type =
   | text_or_number
   | text_or_float
   | number
+  | finite_number
   | integer(IntegerSize)
   | character(IntegerSize)  // An integer that's the code of a character.
+  | character_or_code       // That, or a text of one character.
   | float(FloatSize)
+  | finite_float(FloatSize)
   | text
+  | one_character
   | wide_character
   | wide_text
   | pointer
@@ -44,13 +48,17 @@ Type is Shown {
       :text_or_number => "text or a number"
       :text_or_float => "text or a float"
       :number => "a number"
+      :finite_number => "a finite number"
       :integer(:any_size) => "an integer"
       :integer(size) => "an integer ({size.noun})"
       :character(:any_size) => "a character code"
       :character(size) => "a character code ({size.noun})"
+      :character_or_code => "a character or its code"
       :float(:any_size) => "a float"
       :float(size) => "a float ({size.noun})"
+      :finite_float(size) => "a finite {size.noun}"
       :text => "text"
+      :one_character => "a text of one character"
       :wide_character => "a wide character"
       :wide_text => "wide text"
       :pointer => "a pointer"
@@ -71,11 +79,16 @@ pub fn Type.includes(self, other: Type) -> Bool {
 
   match (self, other) {
     (:anything, _) => true
-    (:text_or_number, :text_or_float | :number | :text) => true
-    (:text_or_number | :number, :integer(_) | :character(_) | :float(_)) => true
-    (:text_or_float, :text | :float(_)) => true
+    (:text_or_number, :text_or_float | :number | :character_or_code) => true
+    (:text_or_number | :text_or_float | :text, :text | :one_character) => true
+    (:text_or_number | :number, :finite_number) => true
+    (:text_or_number | :number | :finite_number, :integer(_) | :character(_) | :finite_float(_)) =>
+      true
+    (:text_or_number | :text_or_float | :number, :float(_) | :finite_float(_)) => true
+    (:character_or_code, :character(_) | :one_character) => true
     (:integer(size), :integer(inner) | :character(inner)) => size == :any_size or size == inner
-    (:character(:any_size), :character(_)) | (:float(:any_size), :float(_)) => true
+    (:float(size), :float(inner) | :finite_float(inner)) => size == :any_size or size == inner
+    (:character(:any_size), :character(_)) | (:finite_float(:any_size), :finite_float(_)) => true
     else => self == other
   }
 }
@@ -88,11 +101,18 @@ pub fn Type.intersection(self, other: Type) -> Type? {
 
   if @includes(other) { return other }
   if other.includes(self) { return self }
-  match (self, other) {
-    (:number, :text_or_float) | (:text_or_float, :number) => :float(:any_size)
-    (:character(:any_size), :integer(size)) | (:integer(size), :character(:any_size)) => {
-      :character(size)
-    }
+  overlap(self, other) else overlap(other, self)
+}
+
+// Returns what two types share when neither includes the other. Each pair is listed in one order.
+fn overlap(one: Type, other: Type) -> Type? {
+  match (one, other) {
+    (:number, :text_or_float) => :float(:any_size)
+    (:finite_number, :text_or_float) => :finite_float(:any_size)
+    (:finite_number | :finite_float(:any_size), :float(size)) => :finite_float(size)
+    (:character(:any_size) | :character_or_code, :integer(size)) => :character(size)
+    (:character_or_code, :number | :finite_number) => :character(:any_size)
+    (:character_or_code, :text_or_float | :text) => :one_character
     else => none
   }
 }
@@ -122,13 +142,18 @@ pub spec fn admits(expected: Type, value: Value) -> Bool {
     :text_or_number => is_text or is_integer or is_float
     :text_or_float => is_text or is_float
     :number => is_integer or is_float
+    :finite_number => is_integer or value is :finite_float(_)
     :integer(:any_size) => is_integer
     :integer(size) => value == :character_code(size) or value == :other_integer(size)
     :character(:any_size) => value is :character_code(_)
     :character(size) => value == :character_code(size)
+    :character_or_code => value is :character_code(_) | :one_character
     :float(:any_size) => is_float
     :float(size) => value == :finite_float(size) or value == :other_float(size)
+    :finite_float(:any_size) => value is :finite_float(_)
+    :finite_float(size) => value == :finite_float(size)
     :text => is_text
+    :one_character => value is :one_character
     :wide_character => value is :wide_character
     :wide_text => value is :wide_text
     :pointer => value is :pointer
@@ -143,10 +168,14 @@ spec fn samples(expected: Type) -> (Value, Value) {
     :text_or_number => (:other_text, :other_integer(:any_size))
     :text_or_float => (:other_text, :other_float(:any_size))
     :number => (:other_integer(:any_size), :other_float(:any_size))
+    :finite_number => (:other_integer(:any_size), :finite_float(:any_size))
     :integer(size) => (:other_integer(size), :other_integer(size))
     :character(size) => (:character_code(size), :character_code(size))
+    :character_or_code => (:character_code(:any_size), :one_character)
     :float(size) => (:other_float(size), :other_float(size))
+    :finite_float(size) => (:finite_float(size), :finite_float(size))
     :text => (:other_text, :other_text)
+    :one_character => (:one_character, :one_character)
     :wide_character => (:wide_character, :wide_character)
     :wide_text => (:wide_text, :wide_text)
     :pointer => (:pointer, :pointer)

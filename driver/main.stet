@@ -13,15 +13,15 @@ data Report {
   arguments: List<(Text, Text)> = [],
   stands_in_for_itself: Bool = false,
   translation: Text? = none,
-  translation_as_text: Text? = none,
+  assumed_translation: Text? = none,
 }
 
 Report is Json
 
-fn translate(format: Format, assume_text: Bool) -> Text? {
+fn translate(format: Format, assumes: Bool) -> Text? {
   translation = match format.style {
-    :percent => format.to_brace() catch _ { return none }
-    :brace => format.to_percent(assume_text) catch _ { return none }
+    :percent => format.to_brace(assumes) catch _ { return none }
+    :brace => format.to_percent(assumes) catch _ { return none }
   }
 
   translation.source
@@ -35,8 +35,8 @@ fn report(source: Str, style: Style) -> Report {
   Report {
     arguments: format.arguments.map((argument, expected) => ("{argument}", "{expected}")),
     stands_in_for_itself: format.can_stand_in_for(format),
-    translation: translate(format, assume_text: false),
-    translation_as_text: translate(format, assume_text: true),
+    translation: translate(format, assumes: false),
+    assumed_translation: translate(format, assumes: true),
   }
 }
 

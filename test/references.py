@@ -26,7 +26,7 @@ SAMPLES = [None] + TEXTS + INTEGERS + FLOATS
 SAMPLES_OF = {
     "anything": SAMPLES, "text or a number": TEXTS + INTEGERS + FLOATS, "text or a float": TEXTS + FLOATS,
     "a number": INTEGERS + FLOATS, "an integer": INTEGERS, "a character code": [65], "a float": FLOATS,
-    "text": TEXTS,
+    "text": TEXTS, "a finite number": INTEGERS + [2.5], "a character or its code": ["é", 65],
 }
 
 

@@ -15,6 +15,7 @@ VALUES = {
     "anything": [None, (1, 2), "ab", -3, 2.5], "text or a number": TEXTS + INTEGERS + FLOATS,
     "text or a float": TEXTS + FLOATS, "a number": INTEGERS + FLOATS, "an integer": INTEGERS,
     "a character code": CODES, "a float": FLOATS, "text": TEXTS, "wide text": TEXTS,
+    "a finite number": INTEGERS + [-2.5], "a character or its code": CODES + ["é"],
     "an integer (C int)": [-3, 0, 200], "an integer (C long)": [-3, 1 << 40], "a character code (C int)": [65],
     "a float (C double)": FLOATS, "a float (C long double)": FLOATS,
 }

@@ -40,6 +40,8 @@ def python_values(kind):
     values = {"anything": [None, (1, 2), *TEXTS, "é", *INTEGERS, *FLOATS], "a character code": [65, 233]}
     values["text"] = TEXTS + ["é"]
     values["an integer"] = INTEGERS + [1 << 70]
+    values["a finite number"] = values["an integer"] + FLOATS
+    values["a character or its code"] = values["a character code"] + ["é"]
     values["a number"] = INTEGERS + FLOATS + [float("inf"), float("nan")]
     values["text or a number"] = values["text"] + values["a number"]
     return values[kind]
@@ -57,10 +59,13 @@ def check_to_brace():
     sources += combinations(["%(a)"], flags, ["", "2", "9"], precisions, "diuoxXfFeEgGcsra")
     count = 0
     for source, report in reports("percent", sources):
-        if translation := report.get("translation"):
+        if translation := report.get("assumed_translation"):
             count += 1
+            strict = report.get("translation")
+            assert strict == translation or (strict is None and source.startswith("%(")), source
             if source.startswith("%("):
-                check_python_pair(source, translation, python_values(report["arguments"][0][1]))
+                values = python_values(report["arguments"][0][1])
+                check_python_pair(source, translation, [each for each in values if strict or type(each) is int])
             else:
                 check_printf_pair(source, translation, report)
     return count
@@ -73,7 +78,7 @@ def check_to_percent():
     sources += combinations(["{!", "{a!"], "sra", ":", text_options, "}")
     count, for_printf = 0, []
     for source, report in reports("brace", sources):
-        strict, as_text = report.get("translation"), report.get("translation_as_text")
+        strict, as_text = report.get("translation"), report.get("assumed_translation")
         count += as_text is not None
         if not source.startswith("{a"):
             assert strict in (None, as_text), source
@@ -114,7 +119,7 @@ def whole_samples(style):
 
 
 def check_whole_to_brace():
-    pairs = [(source, report.get("translation"), arguments) for source, arguments, report in whole_samples("percent")]
+    pairs = [(source, report.get("assumed_translation"), arguments) for source, arguments, report in whole_samples("percent")]
     return check_whole_pairs([pair for pair in pairs if pair[1]])
 
 
@@ -129,7 +134,7 @@ def is_text_where_it_could_be(arguments, report):
 def check_whole_to_percent():
     pairs = []
     for source, arguments, report in whole_samples("brace"):
-        strict, as_text = report.get("translation"), report.get("translation_as_text")
+        strict, as_text = report.get("translation"), report.get("assumed_translation")
         if strict:
             pairs.append((strict, source, arguments))
         if as_text not in (None, strict) and is_text_where_it_could_be(arguments, report):
