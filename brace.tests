@@ -105,6 +105,11 @@ test problem {
   `{0:s} {1:{0}}` => :incompatible_types(:position(0), :text, integer)
 }
 
+test "a name or a key that Python can't read is refused" {
+  source = each(`{99999999999999999999x}`, `{a[99999999999999999999]}`, `{0:{a[}]}}`, `{0:{a[{]}}`)
+  expect problem(source) is not none
+}
+
 test "an error quotes the whole placeholder" {
   expect parse(`{0} and {:{}d} too`, :brace) fails ParseError {
     placeholder: `{:{}d}`,

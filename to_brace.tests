@@ -25,26 +25,27 @@ test translated {
 }
 
 test refused {
-  "%p"             => :conversion
-  "%n"             => :conversion
-  "%a"             => :conversion
-  "%hhd"           => :length
-  "%Lf"            => :length
-  "%S"             => :length
-  "%.3d"           => :precision
-  "%.0x"           => :precision
-  "%8.2x"          => :precision
-  "%.*x"           => :precision
-  "%+.2147483647d" => :precision
-  "%.2c"           => :precision
-  "%#x"            => :alternate_form
-  "%#o"            => :alternate_form
-  "%'.2f"          => :grouping
-  "%'08d"          => :grouping
-  "%05s"           => :fill
-  "%(0)s"          => :name
-  "%(a.b)s"        => :name
-  "%()s"           => :name
+  "%p"                        => :conversion
+  "%n"                        => :conversion
+  "%a"                        => :conversion
+  "%hhd"                      => :length
+  "%Lf"                       => :length
+  "%S"                        => :length
+  "%.3d"                      => :precision
+  "%.0x"                      => :precision
+  "%8.2x"                     => :precision
+  "%.*x"                      => :precision
+  "%+.2147483647d"            => :precision
+  "%.2c"                      => :precision
+  "%#x"                       => :alternate_form
+  "%#o"                       => :alternate_form
+  "%'.2f"                     => :grouping
+  "%'08d"                     => :grouping
+  "%05s"                      => :fill
+  "%(0)s"                     => :name
+  "%(a.b)s"                   => :name
+  "%(99999999999999999999x)s" => :name
+  "%()s"                      => :name
 }
 
 test "a translation can't refuse the float or the character that Python's % takes" {
