@@ -74,6 +74,15 @@ class Anything:
         return "5"
 
 
+def is_valid_in_python(source):
+    names = {name: Anything() for name in re.findall(r"\{([^{}:!.[]+)", source)}
+    try:
+        source.format(*[Anything()] * 2000, **names)
+        return True
+    except (ValueError, IndexError) as error:
+        return isinstance(error, IndexError)
+
+
 def check_brace_syntax():
     rng = random.Random(1)
     parts = [*"{{{{}}}}:::!.[]01a<sdré", "{}", "{0}", "{a}", "{:"]
@@ -82,14 +91,22 @@ def check_brace_syntax():
         # Python would paste in any text here, so the package refuses what Python might take.
         if report.get("problem") and re.search(r":.*\{", source):
             continue
-        names = {name: Anything() for name in re.findall(r"\{([^{}:!.[]+)", source)}
-        try:
-            source.format(*[Anything()] * 2000, **names)
-            is_valid = True
-        except (ValueError, IndexError) as error:
-            is_valid = isinstance(error, IndexError)
         problem = report.get("problem") or ""
-        assert is_valid == (not problem) or "already used" in problem, source
+        assert is_valid_in_python(source) == (not problem) or "already used" in problem, source
+    return len(sources)
+
+
+# So is any name, attribute or key, as a value, a width or a precision.
+
+def check_brace_fields():
+    numbers = [str(2**63 - 1), str(2**63), "0" * 30 + "1", "٩" * 18, "٩" * 19]
+    names = ["a"] + combinations(["", "x"], numbers, "x")
+    keys = numbers + names + combinations(*[["", *"{}:![."]] * 4)
+    fields = names + [f"a.{name}" for name in numbers + names] + [f"a[{key}]" for key in dict.fromkeys(keys)]
+    shapes = ["{@}", "{@!r:5}", "{b:{@}}", "{b:.{@}f}", "{b:{@}.{c[}]}}", "{b:{c[{]}.{@}}"]
+    sources = [shape.replace("@", field) for shape in shapes for field in fields]
+    for source, report in reports("brace", sources):
+        assert is_valid_in_python(source) == (not report.get("problem")), source
     return len(sources)
 
 
@@ -166,6 +183,7 @@ run(
     (check_brace_types, 90_000),
     (check_named_types, 8000),
     (check_brace_syntax, 120_000),
+    (check_brace_fields, 9000),
     (check_printf_types, 1200),
     (check_c_types, 780),
 )
