@@ -77,7 +77,7 @@ And of refusals and bad input:
 
 ## What's only tested
 The scripts in test/ need Python 3.11, gcc, and glibc with its locale sources. They fail without them.
-- **Reading a placeholder:** where it ends, its options, the values of its numbers, and that a valid string is accepted. Some 200,000 brace strings are compared with what Python accepts, 1,200 percent strings with glibc's parser, 8,000 that have names with the values that Python takes, and every length modifier on every letter with the C type that gcc asks for (test/references.py). That a percent string with both names and positions is refused is proved only of the code that numbers arguments.
+- **Reading a placeholder:** where it ends, its options, the values of its numbers, and that a valid string is accepted. Some 220,000 brace strings are compared with what Python accepts, 1,200 percent strings with glibc's parser, 8,000 that have names with the values that Python takes, and every length modifier on every letter with the C type that gcc asks for (test/references.py). That a percent string with both names and positions is refused is proved only of the code that numbers arguments.
 - **That a translation prints the same.** Some 25,000 of one placeholder, and 35,000 of several, are run through `snprintf` and Python beside their originals. `%'d` is also run in three locales that group digits (test/translations.py).
 - **That a translation keeps the literals and the arguments, and asks for the types listed above,** on generated strings and on pairs of placeholders.
 - **That a stand-in really runs.** Some 50,000 accepted pairs are run through Python or `snprintf`, with calls that suit the original (test/stand_ins.py). The strings have up to two placeholders, and no `%p` or `%n`.

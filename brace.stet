@@ -40,7 +40,9 @@ pub fn read_placeholder(edit scanner: Scanner, edit numbering: Numbering) -> Pla
   if not scanner.eat(`{`) { fail Problem.unmatched_brace }
   argument = read_argument(edit scanner, edit numbering)
   coercion = if scanner.eat("!") { some(read_coercion(edit scanner)) } else { none }
+  options_at = scanner.offset()
   options = if scanner.eat(":") { read_options(edit scanner, edit numbering) } else { Options {} }
+  if not has_paired_braces(scanner.text_since(options_at)) { fail Problem.misplaced_nesting }
   last = scanner.next() else fail Problem.unfinished
   if last != '}' { fail Problem.unexpected(last) }
 
@@ -55,6 +57,18 @@ pub fn read_placeholder(edit scanner: Scanner, edit numbering: Numbering) -> Pla
     precision: options.precision,
     conversion: options.conversion,
   }
+}
+
+// Python finds where the options end by counting braces, even those in a key, as in "{0:{a[}]}}".
+fn has_paired_braces(options: Str) -> Bool {
+  var depth = 0
+  for byte in options.bytes {
+    if byte == '{' { depth += 1 }
+    if byte == '}' { depth -= 1 }
+    if depth < 0 { return false }
+  }
+
+  depth == 0
 }
 
 // Returns the text up to the brace that closes the first one, to quote in an error.
@@ -72,7 +86,21 @@ pub fn extent(text: Str) -> Str {
 }
 
 // Whether a placeholder that's given this name would read it back as the same name.
-pub fn is_name(text: Str) -> Bool { text.find_in(name_ends) is none and not is_all_digits(text) }
+pub fn is_name(text: Str) -> Bool {
+  text.find_in(name_ends) is none and not is_all_digits(text) and not overflows_python(text)
+}
+
+// Python tries each name and key as a 64-bit number first. It raises as soon as the digits don't
+// fit, even if letters follow them.
+fn overflows_python(text: Str) -> Bool {
+  var number = 0
+  for char in text.chars {
+    value = unicode.digit_value(char) else return false
+    number = number.checked_mul(10)?.checked_add(value) else return true
+  }
+
+  false
+}
 
 fn is_all_digits(text: Str) -> Bool { text.chars.all(unicode.is_digit) }
 
@@ -90,6 +118,7 @@ fn read_argument(edit scanner: Scanner, edit numbering: Numbering) -> Argument {
   }
 
   written = scanner.eat_until_one_of(name_ends)
+  if overflows_python(written) { fail Problem.number_too_large }
   reference: Reference = if is_name(written) {
     :named(written)
   } else if written.is_empty() {
@@ -117,6 +146,7 @@ fn read_path(edit scanner: Scanner) -> Text {
     } else if scanner.eat("[") {
       key = scanner.eat_until(']')
       if key.is_empty() { fail Problem.empty_member }
+      if overflows_python(key) { fail Problem.number_too_large }
       path.add("[{plain_key(key)}]")
       if not scanner.eat("]") { fail Problem.unfinished }
     } else {
