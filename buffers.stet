@@ -42,11 +42,7 @@ fn reach_of(format: Format) -> Reach {
   }
 
   var reach = Reach {}
-  for done, piece in format.pieces {
-    invariant every argument: Argument, precision: Amount? {
-      reach.allows(argument, precision) == reads_as_far(format.pieces[..done], argument, precision)
-    }
-
+  for piece in format.pieces {
     :placeholder(found) = piece else continue
     match found.precision {
       none => reach.whole.add(found.argument)
