@@ -11,6 +11,16 @@
   ("a", -3), which `{0:s} {1:d}` prints, so rule 4 wins and a brace stand-in may not. A percent
   one may, since `printf` takes a negative width. For the same reason `{1:>{0}s}` can't stand in
   for `%*s`, though it's its translation.
+- **May a stand-in print more of a text than `%.10s` does?** It may not, since C lets that text be a
+  buffer with no NUL. An option could say that all texts are whole strings.
+- **Is a stand-in safe if it runs but prints another number?** It's taken to be, if it takes the
+  same C type, so `%hhd` stands in for `%d` and prints 300 as 44. So is one with a flag that C
+  leaves undefined, as in `%#s`. Both could be refused, as could a change of signedness.
+- **Should a stand-in be safe for huge numbers?** It isn't. `{:.1f}` stands in for `{:d}` and raises
+  on 10**400, `{:d}` for `{:x}` raises above 4,300 digits, and `{:2000000000}` for `{:5}` fills 2 GB.
+  Refusing the first two would refuse ordinary restyling, and the last needs a limit on widths.
+- **Does reading a member say anything of its owner's type?** It doesn't, so `{0:d} {0[0]}` parses,
+  though no built-in value suits it. Refusing it needs a type for containers.
 - **Is `%s` an equivalent of `{}`?** Not unless the argument is known to be text, since `printf`
   crashes on anything else. The caller can say to assume so.
 - **Is `{n:d}` an equivalent of `%(n)d`?** Not unless the argument is known to be an integer, since
@@ -18,7 +28,9 @@
   so. That could be the default, since most such arguments are counts.
 - **Is `%x` an equivalent of `{:x}`?** It's taken to be, though C prints a negative number as
   unsigned. Refusing every pair that differs on some value would refuse nearly all, so README.md
-  lists the values that a translation holds for.
+  lists the values that a translation holds for. Three pairs there could be refused at less cost:
+  `%*d` and `{1:{0}d}`, which align a negative width differently; `%'12d` and `{:12n}`, which pad
+  differently in French or Russian; and `{a:>5}` and `%(a)5s`, which differ on `True`.
 - **Is `%.1f` an equivalent of `{:.1f}`?** It's taken to be, though only the second takes an
   integer. Brace style can't ask for a float alone with `f`, so refusing it would refuse them all.
   The translation's `arguments` asks for a double. It's refused if the string shows that the
@@ -38,11 +50,14 @@
 7. No string, however malformed or long, crashes or hangs my program.
 
 ## Other rules
-- A width, a precision or a position can be at most 2,147,483,647, which is C's limit.
+- A width, a precision or a position can be at most 2,147,483,647, which is C's limit. The digits
+  that start a brace-style name or key have to fit in 63 bits, which is Python's.
 - `%2$s` parses though it skips an argument, but `{1:s}` isn't translated to it, since `printf`
   leaves that undefined. A percent stand-in may keep a gap that its percent original has.
 - If a negative width would be read as a sign, as in `{0:{1}d}`, a stand-in can only use it in the
   same way, as the width of the same value.
+- A digit is one in Stet's version of Unicode. Python 3.11 doesn't know those added since Unicode
+  14, such as Kawi's, so it reads them as a name, or raises on them in a width.
 - Names can be mixed with positions in brace style, but not in percent style.
 - `%d`, `%u`, `%x`, `%hd` and `%hhd` all take a C int, and can stand in for each other. `%c` asks
   for more, a character's code.

@@ -48,14 +48,14 @@ demo/main.stet is a longer example, which checks a catalog of messages.
 
 **A stand-in** may reorder, repeat and restyle arguments, and leave out any but one that `%n` writes to. It can't read one that the original doesn't, or ask more of one. In percent style it can't open a gap before one that it reads, as `%2$s` does for `%f %s`, or read further into a text than a percent-style original does, since `%.4s` and `%.*s` may be given a buffer with no NUL. In brace style it can only take a width or a precision from an argument that a brace-style original takes one from too. A negative one raises, except where Python reads its `-` as a sign, so `{0:+{1}d}` can't stand in for `{0:{1}d}`.
 
-Safe means that it doesn't raise or misread an argument. That leaves out these values:
+Safe means that it doesn't raise, or read an argument as the wrong type. It may print a different value, as `%u` and `%hhd` do for `%d`, or have a flag that C leaves undefined. It also leaves out these values:
 - a width or a precision that's too large to print
 - an integer that's too large for Python to make a float of, or to write in decimal
 - a Python object that formats itself in a way of its own
 
 **A translation** prints the same text from the same arguments. `{}` takes any value and `printf`'s `%s` doesn't, so translating it needs `to_percent(assume_text: true)`. In the same way `%(n)d` takes a float and `%(n)c` a character, so those need `to_brace(assume_integers: true)`. C and Python also differ on some values whatever the string says, so between those two it holds for:
 - integers that fit the C type, and aren't negative for `%u`, `%o` and `%x`
-- finite floats, in a locale whose decimal point is "."
+- finite floats, in a locale whose decimal point is ".". glibc's `%#g` also drops zeros that Python keeps, when it rounds up to an exponent, as for 999999.5
 - floats only, for `%f`, `%e` and `%g`. `{:.1f}` takes an integer too, which has to be made a double for `%.1f`
 - ASCII text where there's a width, a precision or a `%c`, since C counts bytes. That goes for the locale's separator in `%'12d` too
 - widths and precisions that aren't negative, if they come from arguments
@@ -69,7 +69,7 @@ These hold for every string that `parse` accepts, and for every translation.
 - **Numbering isn't mixed.** If `is_numbered` is true, the string reads a position, and each that it reads for a value, a width or a precision has a number in the text. If it's false, none has, and they count up from 0 in the formatter's order.
 - **A placeholder's type is just what its formatter takes,** given the conversion, length and options that were read. That's by the rules of C and Python as formatters.stet writes them down.
 - **A call has the types in `arguments` exactly when it suits every placeholder,** where a width or a precision from an argument needs an integer. The step that combines the types refuses a string only if no call could suit it.
-- **A stand-in suits every call that suits its original,** and accepts every negative width or precision that the original does. Between percent-style strings, it stays inside any buffer that the original does. It writes to every argument that the original's `%n` does. It's accepted exactly when it follows the rule for a stand-in above. A call is described by its values' types, so this says nothing of how large a number is.
+- **A stand-in suits every call that suits its original,** and accepts every negative width or precision that the original does. Between percent-style strings, it stays inside any buffer that the original does. It writes to every argument that the original's `%n` does. It's accepted exactly when it follows the rule for a stand-in above. A call is described by its values' types, so this says nothing of how large a number or a width is.
 
 And of refusals and bad input:
 - A `TranslationError` has the text and offset of a placeholder in the string, which has the flag, conversion, kind of argument or earlier NUL that its `Feature` is about. A `ParseError` quotes text that's at its offset.
@@ -80,6 +80,6 @@ The scripts in test/ need Python 3.11, gcc, and glibc with its locale sources. T
 - **Reading a placeholder:** where it ends, its options, the values of its numbers, and that a valid string is accepted. Some 220,000 brace strings are compared with what Python accepts, 1,200 percent strings with glibc's parser, 8,000 that have names with the values that Python takes, and every length modifier on every letter with the C type that gcc asks for (test/references.py). That a percent string with both names and positions is refused is proved only of the code that numbers arguments.
 - **That a translation prints the same.** Some 25,000 of one placeholder, and 35,000 of several, are run through `snprintf` and Python beside their originals. `%'d` is also run in three locales that group digits (test/translations.py).
 - **That a translation keeps the literals and the arguments, and asks for the types listed above,** on generated strings and on pairs of placeholders.
-- **That a stand-in really runs.** Some 50,000 accepted pairs are run through Python or `snprintf`, with calls that suit the original (test/stand_ins.py). The strings have up to two placeholders, and no `%p` or `%n`.
+- **That a stand-in really runs.** Some 100,000 accepted pairs are run through Python or `snprintf`, with calls that suit the original (test/stand_ins.py). The strings have up to two placeholders, and no `%p` or `%n`, and every text has a NUL at its end.
 - **That an error blames the right placeholder** where several have the same flag. Faults are planted among harmless placeholders for a translation. Which features are refused, a `ParseError`'s choice of placeholder, and the contents of a `Mismatch` are checked by examples.
 - **Size.** Strings of 500,000 placeholders are parsed, compared and translated, in about a second each (test/large.py).

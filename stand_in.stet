@@ -30,8 +30,8 @@ Mismatch is Shown {
   }
 }
 
-// Whether this string is safe with every call that was right for the original. It may leave
-// arguments out unless `must_use_all` is set, as Python's % needs for a tuple.
+// Whether this string is safe with every call that was right for the original. It may leave out an
+// argument that's only printed, unless `must_use_all` is set, as Python's % needs for a tuple.
 pub fn Format.can_stand_in_for(self, original: Format, must_use_all: Bool = false) -> Bool {
   claim if result {
     every call: Call {

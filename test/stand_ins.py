@@ -120,4 +120,4 @@ def check_stand_ins():
     return count
 
 
-run((check_stand_ins, 50_000))
+run((check_stand_ins, 100_000))
