@@ -106,6 +106,6 @@ spec fn suits_amount(call: Call, amount: Amount?, style: Style) -> Bool {
   some(:from_argument(argument)) = amount else return true
   match style {
     :percent => can_read(call, argument, :integer(:int))
-    :brace => can_read(call, argument, :integer(:any_size))
+    :brace | :operator => can_read(call, argument, :integer(:any_size))
   }
 }

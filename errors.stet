@@ -18,6 +18,7 @@ pub type Problem =
   | misplaced_length
   | number_too_large
   | position_zero
+  | numbered_position
   | mixed_numbering
   | mixed_naming
   | after_nul
@@ -41,6 +42,7 @@ Problem is Shown {
       :misplaced_length => "has a length modifier that its conversion doesn't take"
       :number_too_large => "has a number above {max_number}"
       :position_zero => "asks for argument 0, but percent style counts from 1"
+      :numbered_position => "numbers an argument, which operator style can't do"
       :mixed_numbering => "mixes numbered and automatically numbered arguments"
       :mixed_naming => "mixes named and positional arguments, which percent style can't do"
       :after_nul => "comes after a NUL, where printf stops"

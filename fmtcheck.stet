@@ -1,4 +1,5 @@
-// Reads percent-style and brace-style format strings, and says what they demand of their arguments.
+// Reads format strings in percent, brace and operator style, and says what they demand of their
+// arguments.
 
 pub module
 
@@ -64,6 +65,7 @@ pub type Format {
   // Numbered and automatic positions are never mixed.
   claim are_all_written(@pieces, @source, @style, @is_numbered)
   claim fits_numbering(positions_in(@pieces, @style), @is_numbered)
+  claim not (@style == :operator and @is_numbered)
 
 pub fn parse(source: Str, style: Style) -> Format fails ParseError {
   claim terminates

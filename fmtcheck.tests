@@ -190,7 +190,7 @@ fn check_pieces(source: Str, style: Style) {
   for piece in format.pieces {
     match piece {
       :literal(text) => for char in text.chars {
-        is_marker = if style == :percent { char == '%' } else { char is '{' | '}' }
+        is_marker = if style == :brace { char is '{' | '}' } else { char == '%' }
         rebuilt.add("{char}".repeat(if is_marker { 2 } else { 1 }))
       }
       :placeholder(placeholder) => {
@@ -280,6 +280,7 @@ fn first_refused_alone(format: Format, assume_integers: Bool) -> TranslationErro
 }
 
 fn check_translation(source: Str, style: Style, assumes: Bool) {
+  if style == :operator { return }  // It isn't translated yet.
   format = parse(source, style) catch _ { return }
   translated = (if style == :percent {
     format.to_brace(assumes)

@@ -12,7 +12,7 @@ pub spec fn have_right_types(pieces: [Piece], style: Style) -> Bool {
 
 // `printf` stops at the first NUL. Python reads on.
 pub spec fn are_all_reached(pieces: [Piece], source: [u8], style: Style) -> Bool {
-  style == :brace or every piece in pieces {
+  style != :percent or every piece in pieces {
     if piece is :placeholder(found) and found.argument is not :name(_) {
       every at, byte in source { byte != 0 or at >= found.offset }
     }
@@ -28,7 +28,7 @@ pub spec fn has_right_type(found: Placeholder, style: Style) -> Bool {
 spec fn formatter_takes(found: Placeholder, style: Style, value: Value) -> Bool {
   if style == :brace { return str_format_takes(found, value) }
   letter = found.source.bytes.last() else return false
-  if found.argument is :name(_) {
+  if style == :operator or found.argument is :name(_) {
     python_percent_takes(letter, value)
   } else {
     printf_takes(letter, found.length, value)

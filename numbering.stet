@@ -18,7 +18,8 @@ pub type Numbering {
   pub readonly has_named: Bool = false,
 }
   claim not (@automatic_count > 0 and @has_numbered)
-  claim not (@style == :percent and @has_named and (@automatic_count > 0 or @has_numbered))
+  claim not (@style != :brace and @has_named and (@automatic_count > 0 or @has_numbered))
+  claim not (@style == :operator and @has_numbered)
 
 pub fn Numbering.new(style: Style) -> Numbering { Numbering { style } }
 
@@ -27,9 +28,10 @@ pub fn Numbering.resolve(edit self, reference: Reference) -> Argument fails Prob
   spec has_positional = before.automatic_count > 0 or before.has_numbered
 
   claim fails == match reference {
-    :automatic => before.has_numbered or (@style == :percent and before.has_named)
-    :numbered(_) => before.automatic_count > 0 or (@style == :percent and before.has_named)
-    :named(_) => @style == :percent and has_positional
+    :automatic => before.has_numbered or (@style != :brace and before.has_named)
+    :numbered(_) =>
+      @style == :operator or before.automatic_count > 0 or (@style != :brace and before.has_named)
+    :named(_) => @style != :brace and has_positional
   }
 
   claim if succeeds {
@@ -48,7 +50,8 @@ pub fn Numbering.resolve(edit self, reference: Reference) -> Argument fails Prob
       and @has_named == (before.has_named or reference is :named(_))
   }
 
-  if @style == :percent {
+  if @style == :operator and reference is :numbered(_) { fail Problem.numbered_position }
+  if @style != :brace {
     is_mixed = if reference is :named(_) {
       @has_numbered or @automatic_count > 0
     } else {

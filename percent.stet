@@ -1,7 +1,9 @@
-// Reads one percent-style placeholder, which is one of:
+// Reads one placeholder in percent or operator style. In percent style it's one of:
 //
 //     %[number$][flags][width][.precision][length]conversion    as POSIX printf reads it
 //     %(name)[flags][width][.precision][length]conversion       as Python's % reads it
+//
+// In operator style it's always the second, and the name is optional.
 
 import scan { Scanner }
 import ./errors { Problem }
@@ -21,14 +23,12 @@ data Meaning { conversion: Conversion, expects: Type, coercion: Coercion? = none
 
 // The scanner has to be at the placeholder's "%".
 pub fn read_placeholder(edit scanner: Scanner, edit numbering: Numbering) -> Placeholder {
-  proved require is_in_step(scanner)
-    and scanner.rest.starts_with("%")
-    and numbering.style == :percent
+  proved require is_in_step(scanner) and scanner.rest.starts_with("%") and numbering.style != :brace
   claim has_moved_on(scanner, old scanner)
   claim if succeeds { scanner.remaining() < old scanner.remaining() }
   claim numbering.follows(old numbering)
   claim if succeeds {
-    was_read(result, old scanner, scanner) and has_right_type(result, :percent)
+    was_read(result, old scanner, scanner) and has_right_type(result, numbering.style)
   }
 
   claim if succeeds {
@@ -60,9 +60,13 @@ pub fn read_placeholder(edit scanner: Scanner, edit numbering: Numbering) -> Pla
 
   length = read_length(edit scanner)
   letter = scanner.next() else fail Problem.unfinished
-  meaning = if is_named { python_meaning(letter, length) } else { printf_meaning(letter, length) }
+  is_python = is_named or numbering.style == :operator
+  meaning = if is_python { python_meaning(letter, length) } else { printf_meaning(letter, length) }
 
-  // `printf` takes the width and the precision before the value.
+  // The operator has no "'" and no "2$". They've been read so that the error can quote it all.
+  if is_python and flags.grouping is not none { fail Problem.unexpected('\'') }
+
+  // Both formatters take the width and the precision before the value.
   width = numbering.resolve_amount(written_width)
   precision = numbering.resolve_amount(written_precision)
   Placeholder {

@@ -113,3 +113,50 @@ test "an error names its placeholder" {
   expect parse("%1$d and %-4s too", :percent) fails error
   expect "{error}" == `"%-4s" at byte 9 mixes numbered and automatically numbered arguments`
 }
+
+fn operator_types(source: Str) -> List<Type> { parse(source, :operator).arguments.values() }
+
+fn operator_error(source: Str) -> (Text, Int, Problem)? {
+  _ = parse(source, :operator) catch error {
+    return (error.placeholder, error.offset, error.problem)
+  }
+
+  none
+}
+
+const integer = Type.integer(:any_size)
+
+test operator_types {
+  "%-10s %r %*.*f %ld%%" => [:anything, :anything, integer, integer, :number, :finite_number]
+  "%a %hx %Lu %c"        => [:anything, integer, :finite_number, :character_or_code]
+  "%(n)s %(n)x"          => [integer]
+}
+
+test "operator style takes a width, a precision and a value in that order" {
+  source = "%-10s %r %*.*f %ld%%"
+  format = parse(source, :operator)
+  starred = format.placeholders()[2]
+  expect starred.amount_arguments() == [:position(2), :position(3)]
+  expect starred.width == :from_argument(:position(2)) and starred.argument == :position(4)
+  expect format.position_count() == 6 and format.pieces.last() == :literal("%")
+  expect parse(source, :percent) fails ParseError { placeholder: "%r", offset: 6, .. }
+}
+
+test "a NUL is ordinary text in operator style" {
+  expect parse("\0%s", :operator).arguments.get(:position(0)) == :anything
+}
+
+test operator_error {
+  "a %2$s"       => ("%2$s", 2, :numbered_position)
+  "%s %.*1$f"    => ("%.*1$f", 3, :numbered_position)
+  "%(a)s %s"     => ("%s", 6, :mixed_naming)
+  "%s %(a)s"     => ("%(a)s", 3, :mixed_naming)
+  "%(a)*d"       => ("%(a)*d", 0, :mixed_naming)
+  "%'d"          => ("%'d", 0, :unexpected('\''))
+  "%lld"         => ("%lld", 0, :misplaced_length)
+  "%p"           => ("%p", 0, :unknown_conversion('p'))
+  "%5%"          => ("%5%", 0, :unknown_conversion('%'))
+  "100%"         => ("%", 3, :unfinished)
+  "%2147483647d" => none
+  "%2147483648d" => ("%2147483648", 0, :number_too_large)
+}

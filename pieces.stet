@@ -23,6 +23,7 @@ pub fn split(source: Str, style: Style) -> (List<Piece>, Bool) fails ParseError 
 
   claim if succeeds { are_all_written(result.0, source, style, result.1) }
   claim if succeeds { fits_numbering(positions_in(result.0, style), result.1) }
+  claim if succeeds and style == :operator { not result.1 }
   claim if fails error { appears_at(source, error.placeholder, error.offset) }
 
   var scanner = scan.new(source), numbering = Numbering.new(style), pieces = List<Piece>()
@@ -63,7 +64,7 @@ fn read_placeholder(edit scanner: scan.Scanner, edit numbering: Numbering) -> Pl
   offset = scanner.offset()
   rest = scanner.rest
   match numbering.style {
-    :percent => percent.read_placeholder(edit scanner, edit numbering) catch problem {
+    :percent | :operator => percent.read_placeholder(edit scanner, edit numbering) catch problem {
       fail ParseError { placeholder: scanner.text_since(offset), offset, problem }
     }
     :brace => brace.read_placeholder(edit scanner, edit numbering) catch problem {
@@ -79,7 +80,7 @@ fn read_literal(edit scanner: scan.Scanner, style: Style) -> Text {
   claim escaped(result, style) == read_since(scanner, old scanner)
   claim scanner.is_at_end() or is_at_marker(scanner, style)
 
-  markers = if style == :percent { percent_markers } else { brace_markers }
+  markers = if style == :brace { brace_markers } else { percent_markers }
   var literal = ""
   loop {
     invariant has_moved_on(scanner, old scanner)
@@ -95,7 +96,7 @@ fn read_literal(edit scanner: scan.Scanner, style: Style) -> Text {
 // Returns a format string that prints just this text.
 pub fn escape(text: Str, style: Style) -> Text {
   match style {
-    :percent => text.replace("%", "%%")
+    :percent | :operator => text.replace("%", "%%")
     :brace => text.replace(`{`, `{{`).replace(`}`, `}}`)
   }
 }
@@ -126,5 +127,5 @@ spec fn is_at_marker(scanner: scan.Scanner, style: Style) -> Bool {
 }
 
 spec fn is_marker(byte: u8, style: Style) -> Bool {
-  if style == :percent { byte == '%' } else { byte is '{' | '}' }
+  if style == :brace { byte is '{' | '}' } else { byte == '%' }
 }

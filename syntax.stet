@@ -1,13 +1,14 @@
-// What a format string is made of, in terms that both styles share.
+// What a format string is made of, in terms that the styles share.
 
 import ./types { Type }
 
-pub type Style = percent | brace
+// Percent style is for `printf`, unless it has names. Operator style is always for Python's %.
+pub type Style = percent | brace | operator
 
 // A literal holds the text that's printed, so "%%" has become "%", and "{{" has become "{".
 pub type Piece = literal(Text) | placeholder(Placeholder)
 
-// Positions count from 0 in both styles, so "%1$s" and "{0}" both read `:position(0)`.
+// Positions count from 0 in every style, so "%1$s" and "{0}" both read `:position(0)`.
 pub type Argument =
   | position(Size)
   | name(Text)

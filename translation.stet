@@ -13,6 +13,7 @@ pub fn Format.to_brace(self, assume_integers: Bool = false) -> Format fails Tran
   claim if fails error { names_a_fault(error, self) }
 
   if @style == :brace { return self }
+  if @style == :operator { panic("operator style isn't translated yet") }
   is_numbered = needs_numbers(self)
   rewrite(self, :brace, placeholder => {
     text = to_brace.write(placeholder, is_numbered)
@@ -31,6 +32,7 @@ pub fn Format.to_percent(self, assume_text: Bool = false) -> Format fails Transl
   claim if fails error { names_a_fault(error, self) }
 
   if @style == :percent { return self }
+  if @style == :operator { panic("operator style isn't translated yet") }
   context = to_percent.Context {
     source: @source,
     signature: @arguments,

@@ -29,7 +29,7 @@ pub spec fn has_amount(
   some(:from_argument(argument)) = amount else return true
   any at in 1..text.size {
     start <= at < end
-      and text[at] == (if style == :percent { '*' } else { '{' })
+      and text[at] == (if style == :brace { '{' } else { '*' })
       and (text[at - 1] == '.') == is_precision
       and is_written_at(argument, text, at + 1, style, is_numbered)
   }
@@ -54,7 +54,7 @@ spec fn is_positional(argument: Argument) -> Bool {
 pub spec fn has_number_at(text: [u8], at: Int, style: Style) -> Bool {
   if not (0 <= at < text.size) { return false }
   match style {
-    :percent => any end in at + 1..text.size {
+    :percent | :operator => any end in at + 1..text.size {
       text[end] == '$' and every digit in at..end { text[digit] is '0'..='9' }
     }
     :brace => text[at] is not '.' | '[' | '!' | ':' | '{' | '}'
@@ -74,7 +74,7 @@ spec fn piece_positions(piece: Piece, style: Style) -> [Int] {
 pub spec fn positions_of(found: Placeholder, style: Style) -> [Int] {
   amounts = amount_position(found.width) + amount_position(found.precision)
   value = position_of(found.argument)
-  if style == :percent { amounts + value } else { value + amounts }
+  if style == :brace { value + amounts } else { amounts + value }
 }
 
 pub spec fn amount_position(amount: Amount?) -> [Int] {

@@ -22,6 +22,7 @@ fn translate(format: Format, assumes: Bool) -> Text? {
   translation = match format.style {
     :percent => format.to_brace(assumes) catch _ { return none }
     :brace => format.to_percent(assumes) catch _ { return none }
+    :operator => return none
   }
 
   translation.source
@@ -42,7 +43,7 @@ fn report(source: Str, style: Style) -> Report {
 
 fn read_line(line: Str) -> (Str, Style) {
   (name, some(source)) = line.cut(' ') else panic("expected a style and a string")
-  (source, Style.from_name(name) else panic("expected percent or brace"))
+  (source, Style.from_name(name) else panic("expected the name of a style"))
 }
 
 fn print_stand_ins(formats: [Format]) {

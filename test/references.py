@@ -1,6 +1,7 @@
 #!/usr/bin/env python3
 """Compares how the package reads a string with how glibc, gcc and Python do."""
 
+import collections
 import ctypes
 import os
 import random
@@ -41,9 +42,9 @@ def check_brace_types():
 
 # So does every percent-style placeholder that has a name.
 
-def can_apply(source, value):
+def can_apply(source, values):
     try:
-        source % {"a": value}
+        source % values
         return True
     except (ValueError, TypeError, OverflowError):
         return False
@@ -53,7 +54,38 @@ def check_named_types():
     sources = combinations(["%(a)"], ["", *"-+ #0'"], ["", "9"], ["", ".3"], ["", "h", "l", "L", "ll", "z"], string.ascii_letters)
     for source, report in reports("percent", sources):
         expected = [] if report.get("problem") else SAMPLES_OF[report["arguments"][0][1]]
-        assert expected == [value for value in SAMPLES if can_apply(source, value)], source
+        assert expected == [value for value in SAMPLES if can_apply(source, {"a": value})], source
+    return len(sources)
+
+
+# So does every placeholder in operator style, and it takes as many values as the operator does.
+
+def check_operator_types():
+    sources = combinations(
+        ["%", "%1$"], ["", *"-+ #0'"], ["", "9", "*", "*1$"], ["", ".", ".3", ".*"], ["", "h", "l", "L", "ll", "z"],
+        string.ascii_letters,
+    )
+    for source, report in reports("operator", sources):
+        amounts, kinds = (2,) * source.count("*"), [kind for _, kind in report["arguments"]]
+        assert report.get("problem") or kinds[:-1] == ["an integer"] * len(amounts), source
+        expected = [] if report.get("problem") else SAMPLES_OF[kinds[-1]]
+        assert expected == [value for value in SAMPLES if can_apply(source, (*amounts, value))], source
+    return len(sources)
+
+
+def check_operator_syntax():
+    rng = random.Random(1)
+    parts = [*"%%%%%%()*.-0 1$'lhsdré\0", "%s", "%(a)", "%%"]
+    sources = list({"".join(rng.choices(parts, k=rng.randint(1, 7))): 0 for _ in range(100_000)})
+    for source, report in reports("operator", sources):
+        is_named = any('"' in name for name, _ in report["arguments"])
+        counts = [count for count in range(8) if can_apply(source, (1,) * count)]
+        assert counts == ([] if report.get("problem") or is_named else [len(report["arguments"])]), source
+        if is_named:
+            source % collections.defaultdict(int)
+        elif report.get("problem") and can_apply(source, collections.defaultdict(int)):
+            # The operator gives the mapping itself to a first placeholder that has no name.
+            assert "mixes named" in report["problem"], source
     return len(sources)
 
 
@@ -182,6 +214,8 @@ def check_c_types():
 run(
     (check_brace_types, 90_000),
     (check_named_types, 8000),
+    (check_operator_types, 69_000),
+    (check_operator_syntax, 59_000),
     (check_brace_syntax, 120_000),
     (check_brace_fields, 9000),
     (check_printf_types, 1200),
