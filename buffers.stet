@@ -7,7 +7,7 @@ part of fmtcheck
 fn overreads(stand_in: Format, original: Format) -> List<Mismatch> {
   claim result.is_empty() == reads_no_further(stand_in, original)
 
-  if stand_in.style == :brace or original.style == :brace { return [] }
+  if stand_in.style != :percent or original.style != :percent { return [] }
   reach = reach_of(original)
   var overread = Set<Argument>()
   for piece in stand_in.pieces {
@@ -57,7 +57,7 @@ fn reach_of(format: Format) -> Reach {
 }
 
 spec fn reads_no_further(stand_in: Format, original: Format) -> Bool {
-  stand_in.style == :brace or original.style == :brace or every piece in stand_in.pieces {
+  stand_in.style != :percent or original.style != :percent or every piece in stand_in.pieces {
     if piece is :placeholder(found)
         and original.arguments.get(found.argument) is some(:text | :wide_text) {
       reads_as_far(original.pieces, found.argument, found.precision)

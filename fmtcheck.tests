@@ -54,6 +54,51 @@ test brace_mismatches {
   `{user.password}`, `{user.name}` => [:not_passed(:member(:name("user"), ".password"))]
 }
 
+fn operator_mismatches(stand_in: Str, original: Str, style: Style) -> List<Mismatch> {
+  parse(stand_in, :operator).mismatches_with(parse(original, style))
+}
+
+test operator_mismatches {
+  "%s Dateien in %r", "%d files in %s", :operator => []
+  "%d Dateien", "%d files in %s", :operator       => [:unused(:position(1))]
+  "eine Datei", "%d files in %s", :operator       => [:unused(:position(0)), :unused(:position(1))]
+  "%s: %d Dateien", "%d files in %s", :operator   => [:wrong_type(:position(1), :anything, :finite_number)]
+  "one file", "%(n)d files", :operator            => []
+  "%s", "%(n)d files", :operator                  => [:not_passed(:position(0))]
+  "%s", "%.10s", :operator                        => []
+  "%*s", "%x %s", :operator                       => []
+  "%s", `{0} {1}`, :brace                         => [:unused(:position(1))]
+  "%s %r", `{0} {1}`, :brace                      => []
+  "%s", `{0.real} {name}`, :brace                 => []
+  "%(name)s", `{0.real} {name}`, :brace           => [:unused(:position(0))]
+  "%s %s", `{1}`, :brace                          => [:not_passed(:position(0))]
+  "", `{2147483647}`, :brace                      => [:unused(:position(2147483647))]
+  "%s", "%.10s", :percent                         => []
+  "%s %s", "%s%n", :percent                       => [:unwritten(:position(1))]
+  "%s", "%s%n", :percent                          => [:unused(:position(1))]
+}
+
+test "an operator stand-in that has to use every argument gets one reason for each" {
+  (stand_in, original, style, argument) = each(
+    ("%d Dateien", "%d files in %s", Style.operator, Argument.position(1)),
+    ("%s", "%s%n", Style.percent, Argument.position(1)),
+    ("one file", "%(n)d files", Style.operator, Argument.name("n")),
+  )
+
+  expect parse(stand_in, :operator).mismatches_with(parse(original, style), must_use_all: true)
+    == [:unused(argument)]
+}
+
+test "the other styles keep their own rules when they stand in for operator style" {
+  expect percent_mismatches("%d Dateien", "%d files in %s") == []
+  expect parse(`{1}`, :brace).can_stand_in_for(parse("%s %s", :operator))
+  expect parse("one file", :percent).can_stand_in_for(parse("%d files", :operator))
+  expect parse("%s", :percent).mismatches_with(parse("%s", :operator))
+    == [:wrong_type(:position(0), :anything, :text)]
+  expect parse(`{1!s:>{0}}`, :brace).mismatches_with(parse("%*s", :operator))
+    == [:may_be_negative(:position(0))]
+}
+
 test "the styles can be compared with each other" {
   expect parse(`{:s} {:d}`, :brace).can_stand_in_for(parse("%s %ld", :percent))
   expect parse("%(n)d", :percent).can_stand_in_for(parse(`{n:d}`, :brace))

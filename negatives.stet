@@ -1,6 +1,6 @@
-// Keeps a negative width or precision from making a stand-in raise. `printf` gives it a meaning,
-// but Python pastes its "-" into the options. That raises, unless it lands where a number's sign
-// goes.
+// Keeps a negative width or precision from making a stand-in raise. `printf` and the operator give
+// it a meaning, but str.format pastes its "-" into the options. That raises, unless it lands where
+// a number's sign goes.
 
 part of fmtcheck
 
@@ -35,7 +35,7 @@ fn nested_amounts(format: Format) -> Set<NestedAmount> {
   claim every amount: NestedAmount { result.has(amount) == nests(format, amount) }
 
   var amounts = Set<NestedAmount>()
-  if format.style == :percent { return amounts }
+  if format.style != :brace { return amounts }
   for piece in format.pieces {
     :placeholder(found) = piece else continue
     if found.width is some(:from_argument(argument)) {
@@ -78,7 +78,7 @@ spec fn nests(format: Format, amount: NestedAmount) -> Bool {
 
 // Whether the string can be formatted when these arguments of the call are negative integers.
 spec fn accepts_negatives(format: Format, call: Call, negative: Set<Argument>) -> Bool {
-  format.style == :percent or every piece in format.pieces {
+  format.style != :brace or every piece in format.pieces {
     if piece is :placeholder(found) {
       not (found.width is some(:from_argument(width))
           and negative.has(width)
@@ -100,7 +100,7 @@ proof fn negatives_carry_over(
     accepts_negatives(stand_in, call, negative)
   }
 
-  if stand_in.style == :percent or not accepts_negatives(original, call, negative) { return }
+  if stand_in.style != :brace or not accepts_negatives(original, call, negative) { return }
   prove every amount: NestedAmount {
     if nests(original, amount) and negative.has(amount.argument) {
       amount.sign_of is some(value)

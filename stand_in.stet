@@ -6,7 +6,7 @@ pub type Mismatch =
   | not_passed(Argument)  // The stand-in reads it, and the original doesn't.
   | wrong_type(Argument, Type, Type)  // What the original takes, and then what the stand-in needs.
   | skipped(Argument)  // A percent-style stand-in leaves it out, but reads a later one.
-  | unused(Argument)  // The stand-in leaves it out, and was asked to use every argument.
+  | unused(Argument)  // The stand-in leaves it out, though the operator or the caller forbids that.
   | may_be_negative(Argument)  // A brace-style stand-in takes a width or a precision from it.
   | may_overread(Argument)  // A text that the original only reads as far as a precision.
   | unwritten(Argument)  // The original writes a count to it with %n, and the stand-in doesn't.
@@ -31,7 +31,8 @@ Mismatch is Shown {
 }
 
 // Whether this string is safe with every call that was right for the original. It may leave out an
-// argument that's only printed, unless `must_use_all` is set, as Python's % needs for a tuple.
+// argument that's only printed, unless `must_use_all` is set. In operator style it can't leave out
+// a position either way.
 pub fn Format.can_stand_in_for(self, original: Format, must_use_all: Bool = false) -> Bool {
   claim if result {
     every call: Call {
@@ -75,6 +76,11 @@ pub fn Format.can_stand_in_for(self, original: Format, must_use_all: Bool = fals
     }
   }
 
+  // Nor does the operator find its tuple too short or too long.
+  claim if result and @style == :operator {
+    positions_in(@pieces, @style) == range_list(0, original.position_count())
+  }
+
   claim result == is_stand_in(self, original, must_use_all)
 
   @mismatches_with(original, must_use_all).is_empty()
@@ -94,7 +100,8 @@ pub fn Format.mismatches_with(
     + new_amounts(self, original)
     + overreads(self, original)
     + unwritten_counts(self, original)
-  if must_use_all { hazards + unused_arguments(self, original) } else { hazards }
+  if must_use_all { return hazards + unused_arguments(self, original) }
+  hazards + left_over_positions(self, original)
 }
 
 fn unmet_needs(stand_in: Format, original: Format) -> List<Mismatch> {
@@ -117,7 +124,7 @@ fn unmet_needs(stand_in: Format, original: Format) -> List<Mismatch> {
 fn new_gaps(stand_in: Format, original: Format) -> List<Mismatch> {
   claim if asks_no_more(stand_in, original) { result.is_empty() == adds_no_gap(stand_in, original) }
 
-  if stand_in.style == :brace { return [] }
+  if stand_in.style != :percent { return [] }
   if original.style == :brace {
     gap = stand_in.first_gap() else return []
     return [:skipped(:position(gap))]
@@ -140,14 +147,19 @@ fn new_gaps(stand_in: Format, original: Format) -> List<Mismatch> {
   mismatches
 }
 
-// The program goes on to read what %n wrote, so that argument can't be left out.
+// The program goes on to read what %n wrote, so that argument can't be left out. One that's left
+// over has a reason already.
 fn unwritten_counts(stand_in: Format, original: Format) -> List<Mismatch> {
-  claim result.is_empty() == writes_all_counts(stand_in, original)
+  claim if leaves_none_over(stand_in, original) {
+    result.is_empty() == writes_all_counts(stand_in, original)
+  }
 
   written = counters(stand_in)
   var mismatches = List<Mismatch>()
   for argument in counters(original) {
-    if not written.has(argument) { mismatches.push(:unwritten(argument)) }
+    if not (written.has(argument) or is_left_over(argument, stand_in, original)) {
+      mismatches.push(:unwritten(argument))
+    }
   }
 
   mismatches
@@ -175,12 +187,34 @@ fn unused_arguments(stand_in: Format, original: Format) -> List<Mismatch> {
   mismatches
 }
 
+// The operator raises unless it reads every value in its tuple. A position that the
+// original skips needs no reason, since the stand-in either reads it or leaves out a later one.
+fn left_over_positions(stand_in: Format, original: Format) -> List<Mismatch> {
+  claim result.is_empty() == leaves_none_over(stand_in, original)
+
+  if stand_in.style != :operator { return [] }
+  var mismatches = List<Mismatch>()
+  for argument, _ in original.arguments {
+    if is_left_over(argument, stand_in, original) { mismatches.push(:unused(argument)) }
+  }
+
+  mismatches
+}
+
+fn is_left_over(argument: Argument, stand_in: Format, original: Format) -> Bool {
+  stand_in.style == :operator
+    and argument is :position(_)
+    and original.arguments.has(argument)
+    and not stand_in.arguments.has(argument)
+}
+
 spec fn is_stand_in(stand_in: Format, original: Format, must_use_all: Bool) -> Bool {
   asks_no_more(stand_in, original)
     and adds_no_gap(stand_in, original)
     and adds_no_amount(stand_in, original)
     and reads_no_further(stand_in, original)
     and writes_all_counts(stand_in, original)
+    and leaves_none_over(stand_in, original)
     and (uses_all(stand_in, original) or not must_use_all)
 }
 
@@ -207,6 +241,12 @@ spec fn writes_all_counts(stand_in: Format, original: Format) -> Bool {
 spec fn writes_to(format: Format, argument: Argument) -> Bool {
   any piece in format.pieces {
     piece is :placeholder(found) and found.argument == argument and found.expects is :counter(_)
+  }
+}
+
+spec fn leaves_none_over(stand_in: Format, original: Format) -> Bool {
+  stand_in.style != :operator or every argument, _ in original.arguments {
+    if argument is :position(_) { stand_in.arguments.has(argument) }
   }
 }
 

@@ -43,11 +43,14 @@ READ_AS = {
     "f": "a float (C double)", "Lg": "a float (C long double)", "s": "text", "ls": "wide text",
 }
 PYTHON = ["%(@)s", "%(@)4r", "%(@)d", "%(@)#x", "%(@)c", "%(@).1f"]
+OPERATOR = ["%s", "%.1r", "%d", "%#x", "%c", "%.1f", "%*s", "%.*f"]
 
 STRINGS = [("brace", source) for source in both_orders(BRACE, "0", "1") + both_orders(BRACE, "a", "b")]
 STRINGS += [("brace", source) for source in ["", "{}|{}", "{a.x:d}", "{a.x}|{a.y:s}", "{a.y:{a.x}}", "{a.y}"]]
 STRINGS += [("percent", source) for source in both_orders(PRINTF, "1$", "2$") + both_orders(PYTHON, "a", "b")]
 STRINGS += [("percent", source) for source in both_orders(PRINTF, "", "") + [""]]
+STRINGS += [("brace", source) for source in ["{0}|{a}", "{0}|{2}"]]
+STRINGS += [("operator", source) for source in both_orders(OPERATOR, "", "") + both_orders(PYTHON, "a", "b") + [""]]
 
 
 def field(name):
@@ -56,10 +59,17 @@ def field(name):
     return (index or word) + (path or "")
 
 
+def starred(style, source):
+    """Returns the fields that an operator-style string takes a width or a precision from."""
+    reads = re.findall(r"\*|[a-z](?=\||$)", source) if style == "operator" else []
+    return [str(index) for index, each in enumerate(reads) if each == "*"]
+
+
 def calls(style, source, report):
     """Yields maps from each field that the string reads to its value."""
     amounts = re.findall(r":[^{}]*\{([^{}]+)\}", source) if style == "brace" else []
     kinds = {field(name): kind for name, kind in report["arguments"]}
+    amounts += starred(style, source)
     choices = [AMOUNTS if name in amounts else VALUES[kind] for name, kind in kinds.items()]
     for values in itertools.product(*choices):
         call = dict(zip(kinds, values))
@@ -77,6 +87,8 @@ def run_in_python(style, source, call):
         named["a"] = types.SimpleNamespace(**members)
     count = max((int(name) + 1 for name in call if name.isdigit()), default=0)
     positional = [call.get(str(index)) for index in range(count)]
+    if style == "operator":
+        return source % (tuple(positional) or named)
     return source % named if style == "percent" else source.format(*positional, **named)
 
 
@@ -110,6 +122,8 @@ def check_stand_ins():
         count += len(accepted)
         for call, index in itertools.product(calls(*original), accepted):
             style, source, _ = valid[index]
+            if any(abs(call[name]) > 1 << 31 for name in starred(style, source)):
+                continue  # README.md leaves out a width or a precision that's too large to print.
             try:
                 if is_for_printf(style, source):
                     run_in_printf(source, call, original[2])
@@ -120,4 +134,4 @@ def check_stand_ins():
     return count
 
 
-run((check_stand_ins, 100_000))
+run((check_stand_ins, 135_000))
