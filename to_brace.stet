@@ -1,17 +1,18 @@
-// Writes a percent-style placeholder in brace style.
+// Writes a placeholder of percent or operator style in brace style.
 
 import ./arguments { Signature }
 import ./brace
 import ./errors { Feature }
-import ./syntax { Amount, Argument, Conversion, Number, Placeholder }
+import ./syntax { Amount, Argument, Conversion, Number, Placeholder, Style }
 
-pub fn write(placeholder: Placeholder, is_numbered: Bool) -> Text fails Feature {
+pub fn write(placeholder: Placeholder, style: Style, is_numbered: Bool) -> Text fails Feature {
   conversion = placeholder.conversion else panic("percent style always has a conversion")
-  if not is_python(placeholder) { refuse_what_only_c_has(placeholder, conversion) }
+  is_python = style == :operator or placeholder.argument is :name(_)
+  if not is_python { refuse_what_only_c_has(placeholder, conversion) }
 
   options = match conversion {
     :text | :character => text_options(placeholder, conversion)
-    else => number_options(placeholder, conversion)
+    else => number_options(placeholder, conversion, is_python)
   }
 
   // Python's "%(name)s" is "{name}", but "{name:>8}" would refuse some objects without the "!s".
@@ -30,8 +31,6 @@ pub fn refuse_non_integers(placeholder: Placeholder, signature: Signature) {
   known = signature.get(placeholder.argument) else panic("every argument has a type")
   if known is not :integer(_) | :character(_) { fail Feature.non_integer }
 }
-
-fn is_python(placeholder: Placeholder) -> Bool { placeholder.argument is :name(_) }
 
 // Python ignores a flag that doesn't apply. C leaves some undefined, and its libraries differ.
 fn refuse_what_only_c_has(placeholder: Placeholder, conversion: Conversion) {
@@ -73,9 +72,9 @@ fn text_options(placeholder: Placeholder, conversion: Conversion) -> Text {
   if placeholder.coercion is none { options + "s" } else { options }
 }
 
-fn number_options(placeholder: Placeholder, conversion: Conversion) -> Text {
+fn number_options(placeholder: Placeholder, conversion: Conversion, is_python: Bool) -> Text {
   flags = placeholder.flags
-  is_signed = is_python(placeholder) or conversion == :decimal or conversion.is_float()
+  is_signed = is_python or conversion == :decimal or conversion.is_float()
   sign = if not is_signed { "" } else { flags.sign?.symbol else "" }
   alternate = if flags.is_alternate and conversion != :decimal { "#" } else { "" }
   letter = if flags.grouping is not none { 'n' } else { conversion.brace else 'd' }

@@ -69,3 +69,23 @@ test "a refusal names its placeholder" {
 test "a string that's in brace style already is left as it is" {
   expect parse(`{:*^9}`, :brace).to_brace().source == `{:*^9}`
 }
+
+fn from_operator(source: Str) -> Text { parse(source, :operator).to_brace().source }
+
+test from_operator {
+  "%s is %r, %5s, %#x" => `{} is {!r}, {!s:>5}, {:#x}`
+  `%+o %05a %Lf {%%}`  => `{:+o} {!a:>5} {:f} {{%}}`
+  "%s %-*.*s %0*x"     => `{0} {3!s:<{1}.{2}} {5:0{4}x}`
+  "%(a)s %(b).1f"      => `{a} {b:.1f}`
+}
+
+test "the operator's %d and %c are translated only if they're said to take integers" {
+  format = parse("%s %03d %c", :operator)
+  expect format.to_brace() fails TranslationError {
+    placeholder: "%03d",
+    offset: 3,
+    feature: :non_integer,
+  }
+
+  expect format.to_brace(assume_integers: true).source == `{} {:03d} {:c}`
+}

@@ -1,4 +1,4 @@
-// Translates a whole string from one style to the other.
+// Translates a whole string from one style to another.
 
 part of fmtcheck
 
@@ -6,17 +6,16 @@ part of fmtcheck
 //
 // Python's "%(n)d" also takes a float, and "%(n)c" a text, which "{n:d}" and "{n:c}" raise on. So
 // they're refused, unless the string shows that the argument is an integer, or `assume_integers`
-// says that every such argument is.
+// says that every such argument is. The same goes for "%d" and "%c" in operator style.
 pub fn Format.to_brace(self, assume_integers: Bool = false) -> Format fails TranslationError {
   claim terminates
   claim if succeeds { result.style == :brace }
   claim if fails error { names_a_fault(error, self) }
 
   if @style == :brace { return self }
-  if @style == :operator { panic("operator style isn't translated yet") }
   is_numbered = needs_numbers(self)
   rewrite(self, :brace, placeholder => {
-    text = to_brace.write(placeholder, is_numbered)
+    text = to_brace.write(placeholder, @style, is_numbered)
     if not assume_integers { to_brace.refuse_non_integers(placeholder, @arguments) }
     text
   })
@@ -46,8 +45,8 @@ pub fn Format.to_percent(self, assume_text: Bool = false) -> Format fails Transl
   rewrite(self, :percent, placeholder => to_percent.write(placeholder, context))
 }
 
-// Percent style takes a width before its value and brace style after it, so automatic numbering
-// would swap the two.
+// Brace style takes a width after its value and the others before it, so automatic numbering would
+// swap the two.
 fn needs_numbers(format: Format) -> Bool {
   format.is_numbered
     or format.pieces.any(

@@ -20,9 +20,8 @@ Report is Json
 
 fn translate(format: Format, assumes: Bool) -> Text? {
   translation = match format.style {
-    :percent => format.to_brace(assumes) catch _ { return none }
+    :percent | :operator => format.to_brace(assumes) catch _ { return none }
     :brace => format.to_percent(assumes) catch _ { return none }
-    :operator => return none
   }
 
   translation.source

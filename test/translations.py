@@ -52,11 +52,17 @@ def check_python_pair(percent, brace, values):
         assert percent % {"a": value} == brace.format(a=value), (percent, brace, value)
 
 
+FLAGS = combinations(["", "-"], ["", "+"], ["", " "], ["", "#"], ["", "0"])
+PRECISIONS = ["", ".", ".1", ".3"]
+
+
+def percent_placeholders(starts, letters):
+    return combinations(starts, FLAGS, ["", "2", "9", "*"], PRECISIONS + [".*"], ["", "l"], letters)
+
+
 def check_to_brace():
-    flags = combinations(["", "-"], ["", "+"], ["", " "], ["", "#"], ["", "0"])
-    precisions = ["", ".", ".1", ".3"]
-    sources = combinations(["%", "%'"], flags, ["", "2", "9", "*"], precisions + [".*"], ["", "l"], "diuoxXfFeEgGcs")
-    sources += combinations(["%(a)"], flags, ["", "2", "9"], precisions, "diuoxXfFeEgGcsra")
+    sources = percent_placeholders(["%", "%'"], "diuoxXfFeEgGcs")
+    sources += combinations(["%(a)"], FLAGS, ["", "2", "9"], PRECISIONS, "diuoxXfFeEgGcsra")
     count = 0
     for source, report in reports("percent", sources):
         if translation := report.get("assumed_translation"):
@@ -145,6 +151,26 @@ def check_whole_to_percent():
     return count
 
 
+# Between operator and brace style no C value is involved, so every value of the type has to do.
+
+def check_operator_pair(operator, brace, values):
+    """Each string has one placeholder, and reads its value after its width and precision."""
+    for call in itertools.product(*[AMOUNTS] * operator.count("*"), values):
+        assert operator % call == brace.format(*call), (operator, brace, call)
+
+
+def check_operator_to_brace():
+    count = 0
+    for source, report in reports("operator", percent_placeholders("%", "diuoxXfFeEgGcsra")):
+        strict, translation = report.get("translation"), report.get("assumed_translation")
+        assert strict in (None, translation), source
+        if translation:
+            count += 1
+            values = python_values(report["arguments"][-1][1])
+            check_operator_pair(source, translation, [each for each in values if strict or type(each) is int])
+    return count
+
+
 # Nothing is grouped in the C locale, so "%'d" is also run in some that group by threes and by twos.
 
 def check_grouping():
@@ -167,5 +193,6 @@ run(
     (check_to_percent, 10_000),
     (check_whole_to_brace, 20_000),
     (check_whole_to_percent, 14_000),
+    (check_operator_to_brace, 14_000),
     (check_grouping, 180),
 )
