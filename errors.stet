@@ -76,6 +76,7 @@ pub type Feature =
   | position_with_names
   | amount_with_names
   | gap
+  | order
   | after_nul
 
 TranslationError is Shown {
@@ -107,6 +108,7 @@ Feature is Shown {
       :position_with_names => "percent style can't have both named and positional arguments"
       :amount_with_names => "percent style can't have both names and a width or precision argument"
       :gap => "printf can't step over an earlier argument that's never read"
+      :order => "operator style has to read each position once, in order"
       :after_nul => "it comes after a NUL, where printf stops"
     }
   }

@@ -41,6 +41,7 @@ pub spec fn has_feature(
       argument is :position(index)
         and any gap: Size { gap < index and not signature.has(:position(gap)) }
     }
+    :order => any argument in used { argument is :position(_) | :member(:position(_), _) }
     :after_nul => any at, byte in source { byte == 0 and at < placeholder.offset }
   }
 }

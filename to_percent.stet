@@ -1,5 +1,5 @@
-// Writes a brace-style placeholder in percent style. A string with names becomes one for Python's
-// %, and any other becomes one for `printf`.
+// Writes a brace-style placeholder in percent or operator style. In percent style, a string with
+// names becomes one for Python's %, and any other becomes one for `printf`.
 
 import ./arguments { Signature }
 import ./errors { Feature }
@@ -14,6 +14,7 @@ pub data Context {
   signature: read Signature,
   is_numbered: Bool,
   has_names: Bool,
+  is_python: Bool,  // Whether the translation is for Python's %, and not for `printf`.
   first_gap: Size?,
   first_nul: Size?,
   assume_text: Bool,
@@ -37,7 +38,7 @@ pub fn write(placeholder: Placeholder, context: Context) -> Text fails Feature {
   letter = conversion.percent else fail Feature.conversion
 
   // Python turns an integer into a float as needed, but `printf` reads each argument in one way.
-  if not context.has_names and conversion.is_float() and known is :integer(_) | :character(_) {
+  if not context.is_python and conversion.is_float() and known is :integer(_) | :character(_) {
     fail Feature.integer_as_float
   }
 
@@ -78,7 +79,7 @@ fn refuse_unreachable_arguments(placeholder: Placeholder, context: Context) {
 fn choose_conversion(placeholder: Placeholder, known: Type, context: Context) -> Conversion {
   is_text = known == :text or (context.assume_text and known.includes(:text))
   if placeholder.coercion is some(coercion) {
-    if context.has_names { return :text }
+    if context.is_python { return :text }
     if coercion != :str { fail Feature.coercion }
     return if is_text { :text } else { fail Feature.unknown_type }
   }
@@ -86,7 +87,7 @@ fn choose_conversion(placeholder: Placeholder, known: Type, context: Context) ->
   if placeholder.conversion is some(conversion) { return conversion }
 
   // Python's %s takes any value, and so will do unless numbers and text would be laid out apart.
-  if is_text or (context.has_names and is_same_for_every_type(placeholder)) { return :text }
+  if is_text or (context.is_python and is_same_for_every_type(placeholder)) { return :text }
   if known is :integer(_) | :character(_) { :decimal } else { fail Feature.unknown_type }
 }
 
@@ -103,7 +104,7 @@ fn number_flags(placeholder: Placeholder, conversion: Conversion, context: Conte
   if flags.hides_negative_zero { fail Feature.negative_zero }
 
   sign = flags.sign?.symbol else ""
-  if not context.has_names and conversion is :octal | :hex | :hex_upper {
+  if not context.is_python and conversion is :octal | :hex | :hex_upper {
     if not sign.is_empty() { fail Feature.sign }
 
     // C writes "017" and "0" where Python writes "0o17" and "0x0".

@@ -128,3 +128,32 @@ test "text isn't assumed of an argument that can't be text" {
 test "a string that's in percent style already is left as it is" {
   expect parse("%hhn", :percent).to_percent().source == "%hhn"
 }
+
+fn for_operator(source: Str) -> Text { parse(source, :brace).to_operator().source }
+
+fn refused_for_operator(source: Str) -> Feature? {
+  _ = parse(source, :brace).to_operator() catch TranslationError(error) { return error.feature }
+  none
+}
+
+test for_operator {
+  `{0} has {1!r}: {2:+x} 100%` => "%s has %r: %+x 100%%"
+  `{1:{0}d}`                   => "%*d"
+  `{:>5} {:#o} {!a:9.3}`       => "%5s %#o %-9.3a"
+  `{2:0{0}.{1}f}`              => "%0*.*f"
+  `{b:d} {a} {b:.1f}`          => "%(b)d %(a)s %(b).1f"
+  "\{}\0\{}"                   => "%s\0%s"
+}
+
+test refused_for_operator {
+  `{:8}`        => :unknown_type
+  `{:^9s}`      => :alignment
+  `{:,d}`       => :grouping
+  `{0.real}`    => :member
+  `{0} {name}`  => :position_with_names
+  `{name:{0}d}` => :amount_with_names
+}
+
+test "text can be assumed for operator style too" {
+  expect parse(`{:8}`, :brace).to_operator(assume_text: true).source == "%-8s"
+}

@@ -32,11 +32,13 @@ pub fn Format.to_percent(self, assume_text: Bool = false) -> Format fails Transl
 
   if @style == :percent { return self }
   if @style == :operator { panic("operator style isn't translated yet") }
+  is_named = has_names(self)
   context = to_percent.Context {
     source: @source,
     signature: @arguments,
     is_numbered: needs_numbers(self),
-    has_names: @arguments.any((argument, _) => argument is :name(_)),
+    has_names: is_named,
+    is_python: is_named,
     first_gap: @first_gap(),
     first_nul: @source.bytes.find(0),
     assume_text,
@@ -44,6 +46,44 @@ pub fn Format.to_percent(self, assume_text: Bool = false) -> Format fails Transl
 
   rewrite(self, :percent, placeholder => to_percent.write(placeholder, context))
 }
+
+// Returns a string in operator style that prints the same text from the same arguments.
+//
+// "{:8}" aligns text to the left and a number to the right, which no one placeholder does here. So
+// it's refused unless `assume_text` says that every argument that could be text is.
+pub fn Format.to_operator(self, assume_text: Bool = false) -> Format fails TranslationError {
+  claim terminates
+  claim if succeeds { result.style == :operator and is_in_order(@pieces) }
+  claim if fails error { names_a_fault(error, self) }
+  claim if fails error {
+    if is_in_order(@pieces) {
+      error.feature != :order
+    } else {
+      error.feature == :order and names_first_break(error, @pieces)
+    }
+  }
+
+  if @style == :operator { return self }
+  if @style == :percent {
+    panic("percent style isn't translated to operator style yet")
+  }
+
+  refuse_disorder(@pieces)
+  context = to_percent.Context {
+    source: @source,
+    signature: @arguments,
+    is_numbered: false,
+    has_names: has_names(self),
+    is_python: true,
+    first_gap: none,
+    first_nul: none,  // The operator reads on.
+    assume_text,
+  }
+
+  rewrite(self, :operator, placeholder => to_percent.write(placeholder, context))
+}
+
+fn has_names(format: Format) -> Bool { format.arguments.any((argument, _) => argument is :name(_)) }
 
 // Brace style takes a width after its value and the others before it, so automatic numbering would
 // swap the two.

@@ -1,6 +1,9 @@
 // Lets the scripts in test/ use the package. Each line of input is a style, a space and a format
 // string. Each line of output is a report on it, in JSON.
 //
+// A report translates brace style to percent style and the others to brace style, unless the
+// arguments are "to" and a style.
+//
 // With the argument "compare", the strings have to be valid, and each line of output lists the
 // indexes of those that can stand in for that one.
 
@@ -18,16 +21,17 @@ data Report {
 
 Report is Json
 
-fn translate(format: Format, assumes: Bool) -> Text? {
-  translation = match format.style {
-    :percent | :operator => format.to_brace(assumes) catch _ { return none }
-    :brace => format.to_percent(assumes) catch _ { return none }
+fn translate(format: Format, target: Style, assumes: Bool) -> Text? {
+  translation = match target {
+    :brace => format.to_brace(assumes) catch _ { return none }
+    :percent => format.to_percent(assumes) catch _ { return none }
+    :operator => format.to_operator(assumes) catch _ { return none }
   }
 
   translation.source
 }
 
-fn report(source: Str, style: Style) -> Report {
+fn report(source: Str, style: Style, target: Style) -> Report {
   format = fmtcheck.parse(source, style) catch error {
     return Report { problem: "{error.problem}" }
   }
@@ -35,8 +39,8 @@ fn report(source: Str, style: Style) -> Report {
   Report {
     arguments: format.arguments.map((argument, expected) => ("{argument}", "{expected}")),
     stands_in_for_itself: format.can_stand_in_for(format),
-    translation: translate(format, assumes: false),
-    assumed_translation: translate(format, assumes: true),
+    translation: translate(format, target, assumes: false),
+    assumed_translation: translate(format, target, assumes: true),
   }
 }
 
@@ -62,6 +66,10 @@ fn main() {
   if Env.args() is ["compare"] {
     print_stand_ins(strings.map(((source, style)) => fmtcheck.parse(source, style)))
   } else {
-    for (source, style) in strings { Console.print(json.encode(report(source, style))) }
+    chosen = if Env.args() is ["to", name] { Style.from_name(name) } else { none }
+    for (source, style) in strings {
+      target = chosen else if style == :brace { Style.percent } else { Style.brace }
+      Console.print(json.encode(report(source, style, target)))
+    }
   }
 }

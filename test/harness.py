@@ -25,8 +25,8 @@ def ask(strings, *arguments):
     return map(json.loads, output.stdout.splitlines())
 
 
-def reports(style, sources):
-    return zip(sources, ask((style, source) for source in sources), strict=True)
+def reports(style, sources, to=None):
+    return zip(sources, ask([(style, source) for source in sources], *(["to", to] if to else [])), strict=True)
 
 
 def combinations(*parts):

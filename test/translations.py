@@ -54,6 +54,7 @@ def check_python_pair(percent, brace, values):
 
 FLAGS = combinations(["", "-"], ["", "+"], ["", " "], ["", "#"], ["", "0"])
 PRECISIONS = ["", ".", ".1", ".3"]
+TEXT_OPTIONS = combinations(["", "<", ">", "^"], ["", "0"], ["", "9"], ["", ".3"], ["", "s"])
 
 
 def percent_placeholders(starts, letters):
@@ -79,9 +80,8 @@ def check_to_brace():
 
 def check_to_percent():
     options = BRACE_OPTIONS + [each.replace("9", "{}").replace("3", "{}") for each in BRACE_OPTIONS[::5]]
-    text_options = combinations(["", "<", ">", "^"], ["", "0"], ["", "9"], ["", ".3"], ["", "s"])
     sources = combinations(["{:", "{a:"], options, "}")
-    sources += combinations(["{!", "{a!"], "sra", ":", text_options, "}")
+    sources += combinations(["{!", "{a!"], "sra", ":", TEXT_OPTIONS, "}")
     count, for_printf = 0, []
     for source, report in reports("brace", sources):
         strict, as_text = report.get("translation"), report.get("assumed_translation")
@@ -171,6 +171,30 @@ def check_operator_to_brace():
     return count
 
 
+def check_brace_to_operator():
+    """A string without names is translated just when it would be with one, and in the same way."""
+    shapes = combinations(["{@:"], BRACE_OPTIONS, "}") + combinations(["{@!"], "sra", ":", TEXT_OPTIONS, "}")
+    named = reports("brace", [shape.replace("@", "a") for shape in shapes])
+    unnamed = reports("brace", [shape.replace("@", "") for shape in shapes], to="operator")
+    for (_, with_name), (source, report) in zip(named, unnamed):
+        for key in ["translation", "assumed_translation"]:
+            assert report.get(key) == (with_name.get(key) and with_name[key].replace("(a)", "")), source
+
+    sources = [shape.replace("@", "") for shape in shapes]
+    for shape in shapes[::5]:
+        index = shape.count("9") + shape.count("3")
+        sources.append(shape.replace("@", str(index)).replace("9", "{0}").replace("3", "{%d}" % (index - 1)))
+
+    count = 0
+    for source, report in reports("brace", sources, to="operator"):
+        if strict := report.get("translation"):
+            check_operator_pair(strict, source, python_values(report["arguments"][-1][1]))
+        elif as_text := report.get("assumed_translation"):
+            check_operator_pair(as_text, source, python_values("text"))
+        count += bool(report.get("assumed_translation"))
+    return count
+
+
 # Nothing is grouped in the C locale, so "%'d" is also run in some that group by threes and by twos.
 
 def check_grouping():
@@ -193,6 +217,7 @@ run(
     (check_to_percent, 10_000),
     (check_whole_to_brace, 20_000),
     (check_whole_to_percent, 14_000),
-    (check_operator_to_brace, 14_000),
+    (check_operator_to_brace, 15_000),
+    (check_brace_to_operator, 5000),
     (check_grouping, 180),
 )
