@@ -14,6 +14,7 @@ import ./faults { has_feature }
 import ./formatters { are_all_reached, have_right_types, takes_negative_width }
 import ./order { is_in_order, names_first_break, refuse_disorder }
 import ./pieces { covers, escape, split }
+import ./printf
 import ./syntax
 import ./to_brace
 import ./to_percent

@@ -18,6 +18,9 @@ test out_of_order {
   `{2:{1}.{0}f}`, :brace     => (`{2:{1}.{0}f}`, 0)
   `{2:{0}.{1}f} {3}`, :brace => none
   `{0:^9} {2}`, :brace       => (`{2}`, 7)
+  "ab %2$s %1$s", :percent   => ("%2$s", 3)
+  "%1$*2$d", :percent        => ("%1$*2$d", 0)
+  "%1$p %1$p", :percent      => ("%1$p", 5)
   `{0.real} {1}`, :brace     => none
 }
 

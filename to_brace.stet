@@ -33,7 +33,7 @@ pub fn refuse_non_integers(placeholder: Placeholder, signature: Signature) {
 }
 
 // Python ignores a flag that doesn't apply. C leaves some undefined, and its libraries differ.
-fn refuse_what_only_c_has(placeholder: Placeholder, conversion: Conversion) {
+pub fn refuse_what_only_c_has(placeholder: Placeholder, conversion: Conversion) {
   if conversion.brace is none and conversion != :unsigned { fail Feature.conversion }
 
   // %hd and %hhd also drop the high bits of their argument.
@@ -53,7 +53,7 @@ fn refuse_what_only_c_has(placeholder: Placeholder, conversion: Conversion) {
 }
 
 // "-" overrides "0", and neither means anything without a width.
-fn pads_with_zeros(placeholder: Placeholder) -> Bool {
+pub fn pads_with_zeros(placeholder: Placeholder) -> Bool {
   placeholder.flags.pads_with_zeros
     and placeholder.flags.align is none
     and placeholder.width is not none

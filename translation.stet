@@ -24,15 +24,26 @@ pub fn Format.to_brace(self, assume_integers: Bool = false) -> Format fails Tran
 // Returns a string in percent style that prints the same text from the same arguments.
 //
 // "{}" takes any value, but `printf` crashes if "%s" is given anything but text. So it's refused
-// unless `assume_text` says that every argument that could be text is.
-pub fn Format.to_percent(self, assume_text: Bool = false) -> Format fails TranslationError {
+// unless `assume_text` says that every argument that could be text is. So is the operator's "%s".
+// Its "%d" and "%c" need `assume_integers`, as they do for brace style.
+pub fn Format.to_percent(self, assume_text: Bool = false, assume_integers: Bool = false) -> Format
+    fails TranslationError {
   claim terminates
   claim if succeeds { result.style == :percent }
   claim if fails error { names_a_fault(error, self) }
 
   if @style == :percent { return self }
-  if @style == :operator { panic("operator style isn't translated yet") }
   is_named = has_names(self)
+  first_nul = @source.bytes.find(0)
+  if @style == :operator {
+    return rewrite(self, :percent, placeholder => {
+      if is_named { return placeholder.source }
+      text = printf.from_operator(placeholder, first_nul, assume_text)
+      if not assume_integers { to_brace.refuse_non_integers(placeholder, @arguments) }
+      text
+    })
+  }
+
   context = to_percent.Context {
     source: @source,
     signature: @arguments,
@@ -40,7 +51,7 @@ pub fn Format.to_percent(self, assume_text: Bool = false) -> Format fails Transl
     has_names: is_named,
     is_python: is_named,
     first_gap: @first_gap(),
-    first_nul: @source.bytes.find(0),
+    first_nul,
     assume_text,
   }
 
@@ -50,7 +61,8 @@ pub fn Format.to_percent(self, assume_text: Bool = false) -> Format fails Transl
 // Returns a string in operator style that prints the same text from the same arguments.
 //
 // "{:8}" aligns text to the left and a number to the right, which no one placeholder does here. So
-// it's refused unless `assume_text` says that every argument that could be text is.
+// it's refused unless `assume_text` says that every argument that could be text is. Percent style
+// needs no assumption, since it says what type each argument has.
 pub fn Format.to_operator(self, assume_text: Bool = false) -> Format fails TranslationError {
   claim terminates
   claim if succeeds { result.style == :operator and is_in_order(@pieces) }
@@ -64,16 +76,19 @@ pub fn Format.to_operator(self, assume_text: Bool = false) -> Format fails Trans
   }
 
   if @style == :operator { return self }
+  refuse_disorder(@pieces)
+  is_named = has_names(self)
   if @style == :percent {
-    panic("percent style isn't translated to operator style yet")
+    return rewrite(self, :operator, placeholder => {
+      if is_named { placeholder.source } else { printf.for_operator(placeholder) }
+    })
   }
 
-  refuse_disorder(@pieces)
   context = to_percent.Context {
     source: @source,
     signature: @arguments,
     is_numbered: false,
-    has_names: has_names(self),
+    has_names: is_named,
     is_python: true,
     first_gap: none,
     first_nul: none,  // The operator reads on.

@@ -24,7 +24,7 @@ Report is Json
 fn translate(format: Format, target: Style, assumes: Bool) -> Text? {
   translation = match target {
     :brace => format.to_brace(assumes) catch _ { return none }
-    :percent => format.to_percent(assumes) catch _ { return none }
+    :percent => format.to_percent(assumes, assumes) catch _ { return none }
     :operator => format.to_operator(assumes) catch _ { return none }
   }
 

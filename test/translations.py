@@ -195,6 +195,30 @@ def check_brace_to_operator():
     return count
 
 
+# Between operator style and printf, the values are those that C can take.
+
+def check_operator_and_printf(pairs):
+    """Each string has one placeholder, and reads its value after its width and precision."""
+    for (operator, percent), (_, report) in zip(pairs, reports("percent", [percent for _, percent in pairs])):
+        kinds = positional_kinds(report)
+        for call in itertools.product(*[AMOUNTS] * (len(kinds) - 1), printf_values(percent, kinds[-1])):
+            assert snprintf(percent, call, kinds) == operator % call, (operator, percent, call)
+    return len(pairs)
+
+
+def translations(style, sources, to):
+    return [(source, text) for source, report in reports(style, sources, to) if (text := report.get("assumed_translation"))]
+
+
+def check_printf_to_operator():
+    sources = percent_placeholders(["%", "%'"], "diuoxXfFeEgGcsaA")
+    return check_operator_and_printf([pair[::-1] for pair in translations("percent", sources, "operator")])
+
+
+def check_operator_to_printf():
+    return check_operator_and_printf(translations("operator", percent_placeholders("%", "diuoxXfFeEgGcsra"), "percent"))
+
+
 # Nothing is grouped in the C locale, so "%'d" is also run in some that group by threes and by twos.
 
 def check_grouping():
@@ -218,6 +242,8 @@ run(
     (check_whole_to_brace, 20_000),
     (check_whole_to_percent, 14_000),
     (check_operator_to_brace, 15_000),
-    (check_brace_to_operator, 5000),
+    (check_brace_to_operator, 5900),
+    (check_printf_to_operator, 10_000),
+    (check_operator_to_printf, 10_000),
     (check_grouping, 180),
 )
