@@ -324,9 +324,54 @@ fn first_refused_alone(format: Format, assume_integers: Bool) -> TranslationErro
   none
 }
 
+fn in_style(format: Format, style: Style, assume_text: Bool, assume_integers: Bool) -> Format {
+  match style {
+    :percent => format.to_percent(assume_text, assume_integers)
+    :brace => format.to_brace(assume_integers)
+    :operator => format.to_operator(assume_text)
+  }
+}
+
+// One of the two styles is the operator's.
+fn check_operator_translation(
+  format: Format,
+  style: Style,
+  assume_text: Bool,
+  assume_integers: Bool,
+) {
+  translated = in_style(format, style, assume_text, assume_integers) catch error {
+    expect format.placeholders()
+      .any(each => each.source == error.placeholder and each.offset == error.offset)
+
+    // Nothing is refused that could have gone by way of brace style.
+    in_brace = format.to_brace(assume_integers) catch _ { return }
+    expect in_style(in_brace, style, assume_text, assume_integers) fails TranslationError { .. }
+    return
+  }
+
+  expect translated.style == style
+
+  // Brace style has no need to read the precision that the operator ignores in "%.*c".
+  drops_precision = style == :brace
+    and format.placeholders()
+      .any(each => each.conversion == :character and each.precision is some(:from_argument(_)))
+  expect drops_precision or outline(translated) == outline(format)
+  expect translated.position_count() == format.position_count()
+  if style == :operator {
+    expect translated.can_stand_in_for(format, must_use_all: true)
+  }
+}
+
 fn check_translation(source: Str, style: Style, assumes: Bool) {
-  if style == :operator { return }  // It isn't translated yet.
   format = parse(source, style) catch _ { return }
+  for other in Style.all {
+    if (style == :operator) == (other == :operator) { continue }
+    for assume_integers in [false, true] {
+      check_operator_translation(format, other, assumes, assume_integers)
+    }
+  }
+
+  if style == :operator { return }
   translated = (if style == :percent {
     format.to_brace(assumes)
   } else {
@@ -396,6 +441,17 @@ test "a translation of two percent-style placeholders asks for the right types" 
   for one in percent_options {
     for other in percent_options {
       check_translation("%{first}{one} %{second}{other}", :percent, assumes)
+    }
+  }
+}
+
+test "a translation of two operator-style placeholders keeps their arguments" {
+  (first, second) = each(("", ""), ("(a)", "(a)"), ("(a)", "(b)"))
+  assumes = each(false, true)
+  options = ["s", "05s", "r", "ld", "+x", "c", ".*c", ".1f", "*d", "-*.*f", "+04.3d", ".2x"]
+  for one in options {
+    for other in options {
+      check_translation("%{first}{one} %{second}{other}", :operator, assumes)
     }
   }
 }

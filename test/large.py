@@ -26,12 +26,28 @@ CASES = [
     ("brace", "{:" * COUNT, 0, None),
 ]
 
+# These also name the style to translate to, and are translated with both assumptions.
+OPERATOR_CASES = [
+    ("operator", "brace", "%r\0" * COUNT, COUNT, "{!r}\0" * COUNT),
+    ("operator", "percent", "%s%*d" * (COUNT // 2), 3 * COUNT // 2, "%s%*d" * (COUNT // 2)),
+    ("percent", "operator", "".join(f"%{n + 1}$ld" for n in numbers), COUNT, "%d" * COUNT),
+    ("brace", "operator", "".join("{%d:{%d}d}" % (2 * n + 1, 2 * n) for n in numbers), 2 * COUNT, "%*d" * COUNT),
+    ("brace", "operator", "{2147483647}", 1, None),
+]
+
+
+def check(style, source, argument_count, translation, key, *arguments):
+    output = subprocess.run([driver, *arguments], input=f"{style} {source}", capture_output=True, text=True, check=True, timeout=60)
+    report = json.loads(output.stdout)
+    assert len(report["arguments"]) == argument_count, source[:20]
+    assert report.get(key) == translation, source[:20]
+    assert report["stands_in_for_itself"] == (not report.get("problem")), source[:20]
+
+
 with tempfile.TemporaryDirectory() as folder:
     driver = os.path.join(folder, "driver")
     subprocess.run(["stet", "build", "driver/main.stet", "-o", driver], check=True)
-    for style, source, argument_count, translation in CASES:
-        output = subprocess.run([driver], input=f"{style} {source}", capture_output=True, text=True, check=True, timeout=60)
-        report = json.loads(output.stdout)
-        assert len(report["arguments"]) == argument_count, source[:20]
-        assert report.get("translation") == translation, source[:20]
-        assert report["stands_in_for_itself"] == (not report.get("problem")), source[:20]
+    for case in CASES:
+        check(*case, "translation")
+    for style, to, *case in OPERATOR_CASES:
+        check(style, *case, "assumed_translation", "to", to)

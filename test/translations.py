@@ -210,13 +210,53 @@ def translations(style, sources, to):
     return [(source, text) for source, report in reports(style, sources, to) if (text := report.get("assumed_translation"))]
 
 
+def direct_translations(style, sources, to):
+    """They have to include every string that could go by way of brace style."""
+    direct, in_brace = translations(style, sources, to), translations(style, sources, "brace")
+    onward = dict(translations("brace", [text for _, text in in_brace], to))
+    assert {source for source, text in in_brace if text in onward} <= dict(direct).keys()
+    return direct
+
+
 def check_printf_to_operator():
     sources = percent_placeholders(["%", "%'"], "diuoxXfFeEgGcsaA")
-    return check_operator_and_printf([pair[::-1] for pair in translations("percent", sources, "operator")])
+    return check_operator_and_printf([pair[::-1] for pair in direct_translations("percent", sources, "operator")])
 
 
 def check_operator_to_printf():
-    return check_operator_and_printf(translations("operator", percent_placeholders("%", "diuoxXfFeEgGcsra"), "percent"))
+    sources = percent_placeholders("%", "diuoxXfFeEgGcsra")
+    return check_operator_and_printf(direct_translations("operator", sources, "percent"))
+
+
+# Whole strings are translated to and from operator style too.
+
+def printed(style, source, report, arguments, values):
+    by_name = dict(zip(NAMES, values))
+    if style == "brace":
+        return source.format(*values, **by_name)
+    if arguments.way == "named":
+        return source % by_name
+    values = tuple(values[:len(report["arguments"])])
+    return source % values if style == "operator" else snprintf(source, values, positional_kinds(report))
+
+
+def check_whole_with_operator():
+    count = 0
+    for style, to in [("operator", "brace"), ("operator", "percent"), ("brace", "operator"), ("percent", "operator")]:
+        samples = [sample("brace" if style == "brace" else "percent") for _ in range(20_000)]
+        pairs = []
+        for (source, arguments), (_, report) in zip(samples, reports(style, [source for source, _ in samples], to)):
+            strict, assumed = report.get("translation"), report.get("assumed_translation")
+            if strict or (assumed and (style != "brace" or is_text_where_it_could_be(arguments, report))):
+                pairs.append((source, report, arguments, strict or assumed))
+
+        for (source, report, arguments, _), (translation, its_report) in zip(pairs, reports(to, [pair[3] for pair in pairs])):
+            for values in [arguments.values() for _ in range(4)]:
+                expected = printed(style, source, report, arguments, values)
+                assert printed(to, translation, its_report, arguments, values) == expected, (source, translation, values)
+        assert len(pairs) >= 4000, (style, to, len(pairs))
+        count += len(pairs)
+    return count
 
 
 # Nothing is grouped in the C locale, so "%'d" is also run in some that group by threes and by twos.
@@ -244,6 +284,7 @@ run(
     (check_operator_to_brace, 15_000),
     (check_brace_to_operator, 5900),
     (check_printf_to_operator, 10_000),
-    (check_operator_to_printf, 10_000),
+    (check_operator_to_printf, 12_000),
+    (check_whole_with_operator, 40_000),
     (check_grouping, 180),
 )
