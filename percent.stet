@@ -10,7 +10,7 @@ import ./errors { Problem }
 import ./formatters { has_right_type }
 import ./numbering { Numbering, Reference, WrittenAmount }
 import ./scanning { has_moved_on, is_in_step, was_read }
-import ./syntax { Coercion, Conversion, Flags, Length, Number, Placeholder }
+import ./syntax { Coercion, Conversion, Flags, Length, Number, Placeholder, Style }
 import ./types { IntegerSize, Type }
 import ./written { has_number_at }
 
@@ -40,7 +40,7 @@ pub fn read_placeholder(edit scanner: Scanner, edit numbering: Numbering) -> Pla
   reference = if scanner.eat("(") {
     :named(read_name(edit scanner))
   } else {
-    read_position(edit scanner)
+    read_position(edit scanner, numbering.style)
   }
 
   is_named = reference is :named(_)
@@ -49,11 +49,14 @@ pub fn read_placeholder(edit scanner: Scanner, edit numbering: Numbering) -> Pla
   // These steps show where each "*" is, and that only the precision's follows a dot.
   spec width_at = scanner.offset()
   prove width_at > offset and (is_named or scanner.text[width_at - 1] != '.')
-  written_width = read_amount(edit scanner)
+  written_width = read_amount(edit scanner, numbering.style)
   spec precision_at = scanner.offset() + 1
   prove if written_width is some(:from_argument(_)) { scanner.text[width_at] == '*' }
   var written_precision: WrittenAmount? = none
-  if scanner.eat(".") { written_precision = read_amount(edit scanner) else :fixed(0) }
+  if scanner.eat(".") {
+    written_precision = read_amount(edit scanner, numbering.style) else :fixed(0)
+  }
+
   prove if written_precision is some(:from_argument(_)) {
     scanner.text[precision_at] == '*' and scanner.text[precision_at - 1] == '.'
   }
@@ -108,7 +111,7 @@ fn read_name(edit scanner: Scanner) -> Text {
 }
 
 // Reads "2$" if that comes next. Digits with no "$" are left, since they're flags or a width.
-fn read_position(edit scanner: Scanner) -> Reference {
+fn read_position(edit scanner: Scanner, style: Style) -> Reference {
   proved require is_in_step(scanner)
   claim has_moved_on(scanner, old scanner)
   claim if succeeds {
@@ -124,7 +127,10 @@ fn read_position(edit scanner: Scanner) -> Reference {
   written = scanner.eat_while(digits)
   _ = scanner.eat("$")
   number = parse_number(written)
-  if number == 0 { fail Problem.position_zero }
+  if number == 0 {
+    fail if style == :operator { Problem.numbered_position } else { Problem.position_zero }
+  }
+
   :numbered(number - 1)
 }
 
@@ -138,7 +144,7 @@ fn parse_flags(written: Str) -> Flags {
   }
 }
 
-fn read_amount(edit scanner: Scanner) -> WrittenAmount? {
+fn read_amount(edit scanner: Scanner, style: Style) -> WrittenAmount? {
   proved require is_in_step(scanner)
   claim has_moved_on(scanner, old scanner)
   claim if succeeds and result is some(:from_argument(reference)) {
@@ -148,7 +154,7 @@ fn read_amount(edit scanner: Scanner) -> WrittenAmount? {
         == has_number_at(scanner.text, old scanner.offset() + 1, :percent)
   }
 
-  if scanner.eat("*") { return :from_argument(read_position(edit scanner)) }
+  if scanner.eat("*") { return :from_argument(read_position(edit scanner, style)) }
   written = scanner.eat_while(digits)
   if written.is_empty() { none } else { :fixed(parse_number(written)) }
 }

@@ -148,6 +148,7 @@ test "a NUL is ordinary text in operator style" {
 
 test operator_error {
   "a %2$s"       => ("%2$s", 2, :numbered_position)
+  "%0$s"         => ("%0$", 0, :numbered_position)
   "%s %.*1$f"    => ("%.*1$f", 3, :numbered_position)
   "%(a)s %s"     => ("%s", 6, :mixed_naming)
   "%s %(a)s"     => ("%(a)s", 3, :mixed_naming)
