@@ -3,6 +3,7 @@
 import ./errors { ParseError, Problem }
 import ./syntax { Amount, Argument, Piece, Placeholder, Style }
 import ./types { Type, Value, admits }
+import ./written { position_of, positions_in, positions_of }
 
 // The arguments are in the order in which the string first reads them.
 pub type Signature = Map<Argument, Type>
@@ -11,6 +12,12 @@ pub fn signature_of(pieces: [Piece], style: Style) -> Signature fails ParseError
   // The signature asks for all that the placeholders need, and for nothing more.
   claim if succeeds {
     every call: Call { matches(call, result) == suits(call, pieces, style) }
+  }
+
+  claim if succeeds {
+    every index: Size {
+      result.has(:position(index)) == positions_in(pieces, style).has(index)
+    }
   }
 
   // Only a string that no call could suit is refused.
@@ -32,6 +39,10 @@ pub fn signature_of(pieces: [Piece], style: Style) -> Signature fails ParseError
       matches(call, signature) == suits(call, pieces[..done], style)
     }
 
+    invariant every index: Size {
+      signature.has(:position(index)) == positions_in(pieces[..done], style).has(index)
+    }
+
     :placeholder(placeholder) = piece else continue
     add_placeholder(edit signature, placeholder, style) catch problem {
       fail ParseError { placeholder: placeholder.source, offset: placeholder.offset, problem }
@@ -48,6 +59,13 @@ fn add_placeholder(edit signature: Signature, placeholder: Placeholder, style: S
       == (matches(call, old signature) and suits_placeholder(call, placeholder, style))
   }
 
+  claim if succeeds {
+    every index: Size {
+      signature.has(:position(index))
+        == ((old signature).has(:position(index)) or positions_of(placeholder, style).has(index))
+    }
+  }
+
   integer = Type.integer(if style == :percent { :int } else { :any_size })
   if placeholder.width is some(:from_argument(width)) { narrow(edit signature, width, integer) }
   if placeholder.precision is some(:from_argument(precision)) {
@@ -61,6 +79,13 @@ fn narrow(edit signature: Signature, argument: Argument, wanted: Type) fails Pro
   claim every call: Call {
     (succeeds and matches(call, signature))
       == (matches(call, old signature) and can_read(call, argument, wanted))
+  }
+
+  claim if succeeds {
+    every index: Size {
+      signature.has(:position(index))
+        == ((old signature).has(:position(index)) or position_of(argument).has(index))
+    }
   }
 
   // A member can't be read unless its owner is passed.

@@ -41,7 +41,7 @@ pub spec fn has_feature(
       argument is :position(index)
         and any gap: Size { gap < index and not signature.has(:position(gap)) }
     }
-    :order => any argument in used { argument is :position(_) | :member(:position(_), _) }
+    :order => false  // That depends on the placeholders before it, so order.stet has its own claim.
     :after_nul => any at, byte in source { byte == 0 and at < placeholder.offset }
   }
 }

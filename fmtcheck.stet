@@ -69,6 +69,11 @@ pub type Format {
   claim fits_numbering(positions_in(@pieces, @style), @is_numbered)
   claim not (@style == :operator and @is_numbered)
 
+  // The positions that have a type are those that the placeholders read.
+  claim every index: Size {
+    @arguments.has(:position(index)) == positions_in(@pieces, @style).has(index)
+  }
+
 pub fn parse(source: Str, style: Style) -> Format fails ParseError {
   claim terminates
   claim if succeeds { result.source == source and result.style == style }

@@ -2,8 +2,8 @@
 // them in the order in which the operator would take them.
 
 import ./errors { TranslationError }
-import ./syntax { Amount, Argument, Piece, Placeholder }
-import ./written { positions_in }
+import ./syntax { Argument, Piece, Placeholder }
+import ./written { positions_in, positions_of }
 
 pub fn refuse_disorder(pieces: [Piece]) fails TranslationError {
   claim succeeds == is_in_order(pieces)
@@ -14,16 +14,42 @@ pub fn refuse_disorder(pieces: [Piece]) fails TranslationError {
     invariant positions_in(pieces[..done], :operator) == range_list(0, next)
 
     :placeholder(found) = piece else continue
-    for argument in found.amount_arguments() + [found.argument] {
-      if argument is :position(index) | :member(:position(index), _) {
-        if index != next {
-          fail TranslationError { placeholder: found.source, offset: found.offset, feature: :order }
-        }
-
-        next += 1
+    positions = positions_read(found)
+    spec before = positions_in(pieces[..done], :operator)
+    prove positions_in(pieces[..done + 1], :operator) == before + positions
+    prove positions_in(pieces, :operator)
+      == before + positions + positions_in(pieces[done + 1..], :operator)
+    for at, index in positions {
+      if index - at != next {
+        prove positions_in(pieces[..done + 1], :operator)[next + at] == index
+        prove positions_in(pieces, :operator)[next + at] == index
+        prove is_in_order(pieces[..done]) and not is_in_order(pieces[..done + 1])
+        fail TranslationError { placeholder: found.source, offset: found.offset, feature: :order }
       }
     }
+
+    next += positions.size
   }
+}
+
+fn positions_read(found: Placeholder) -> List<Int> {
+  claim result == positions_of(found, :operator)
+
+  var positions = List<Int>()
+  if found.width is some(:from_argument(width)) and position(width) is some(index) {
+    positions.push(index)
+  }
+
+  if found.precision is some(:from_argument(precision)) and position(precision) is some(index) {
+    positions.push(index)
+  }
+
+  if position(found.argument) is some(index) { positions.push(index) }
+  positions
+}
+
+fn position(argument: Argument) -> Size? {
+  if argument is :position(index) | :member(:position(index), _) { index } else { none }
 }
 
 // Whether the operator would meet positions 0, 1, 2 and so on, once each.

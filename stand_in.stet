@@ -79,6 +79,8 @@ pub fn Format.can_stand_in_for(self, original: Format, must_use_all: Bool = fals
   // Nor does the operator find its tuple too short or too long.
   claim if result and @style == :operator {
     positions_in(@pieces, @style) == range_list(0, original.position_count())
+  } by {
+    reads_whole_tuple(self, original, original.position_count())
   }
 
   claim result == is_stand_in(self, original, must_use_all)
@@ -130,6 +132,7 @@ fn new_gaps(stand_in: Format, original: Format) -> List<Mismatch> {
     return [:skipped(:position(gap))]
   }
 
+  proof operator_has_no_gap(original)
   position_count = stand_in.position_count()
   var mismatches = List<Mismatch>()
   for argument, _ in original.arguments {
@@ -156,7 +159,12 @@ fn unwritten_counts(stand_in: Format, original: Format) -> List<Mismatch> {
 
   written = counters(stand_in)
   var mismatches = List<Mismatch>()
-  for argument in counters(original) {
+  wanted = counters(original)
+  for argument in wanted {
+    invariant if leaves_none_over(stand_in, original) {
+      mismatches.is_empty() == every done in wanted { _rest.has(done) or written.has(done) }
+    }
+
     if not (written.has(argument) or is_left_over(argument, stand_in, original)) {
       mismatches.push(:unwritten(argument))
     }
@@ -252,4 +260,35 @@ spec fn leaves_none_over(stand_in: Format, original: Format) -> Bool {
 
 spec fn uses_all(stand_in: Format, original: Format) -> Bool {
   every argument, _ in original.arguments { stand_in.arguments.has(argument) }
+}
+
+proof fn operator_has_no_gap(format: Format) {
+  claim every index: Size {
+    if format.style == :operator {
+      format.arguments.has(:position(index))
+        == (index < positions_in(format.pieces, format.style).size)
+    }
+  }
+}
+
+proof fn reads_whole_tuple(stand_in: Format, original: Format, count: Int) {
+  require stand_in.style == :operator
+  require asks_no_more(stand_in, original) and leaves_none_over(stand_in, original)
+  require every argument, _ in original.arguments {
+    if argument is :position(index) { index < count }
+  }
+
+  require count == 0
+    or (Size.of(count - 1) is some(last) and original.arguments.has(:position(last)))
+  claim positions_in(stand_in.pieces, :operator) == range_list(0, count)
+
+  operator_has_no_gap(stand_in)
+  size = positions_in(stand_in.pieces, :operator).size
+  prove count <= size
+  if size > count {
+    prove positions_in(stand_in.pieces, :operator)[count] == count
+    prove not stand_in.arguments.has(:position(count))
+  }
+
+  prove size == count
 }

@@ -66,10 +66,9 @@ pub fn Format.to_percent(self, assume_text: Bool = false, assume_integers: Bool 
 pub fn Format.to_operator(self, assume_text: Bool = false) -> Format fails TranslationError {
   claim terminates
   claim if succeeds { result.style == :operator and is_in_order(@pieces) }
-  claim if fails error { names_a_fault(error, self) }
   claim if fails error {
     if is_in_order(@pieces) {
-      error.feature != :order
+      names_a_fault(error, self)
     } else {
       error.feature == :order and names_first_break(error, @pieces)
     }

@@ -63,6 +63,8 @@ pub spec fn has_number_at(text: [u8], at: Int, style: Style) -> Bool {
 
 // Returns the positions that the pieces read, in the order in which automatic ones are handed out.
 pub spec fn positions_in(pieces: [Piece], style: Style) -> [Int] {
+  claim every index in result { Size.of(index) is not none }
+
   pieces.flat_map(piece => piece_positions(piece, style))
 }
 
