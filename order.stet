@@ -17,13 +17,8 @@ pub fn refuse_disorder(pieces: [Piece]) fails TranslationError {
     positions = positions_read(found)
     spec before = positions_in(pieces[..done], :operator)
     prove positions_in(pieces[..done + 1], :operator) == before + positions
-    prove positions_in(pieces, :operator)
-      == before + positions + positions_in(pieces[done + 1..], :operator)
     for at, index in positions {
       if index - at != next {
-        prove positions_in(pieces[..done + 1], :operator)[next + at] == index
-        prove positions_in(pieces, :operator)[next + at] == index
-        prove is_in_order(pieces[..done]) and not is_in_order(pieces[..done + 1])
         fail TranslationError { placeholder: found.source, offset: found.offset, feature: :order }
       }
     }

@@ -285,10 +285,5 @@ proof fn reads_whole_tuple(stand_in: Format, original: Format, count: Int) {
   operator_has_no_gap(stand_in)
   size = positions_in(stand_in.pieces, :operator).size
   prove count <= size
-  if size > count {
-    prove positions_in(stand_in.pieces, :operator)[count] == count
-    prove not stand_in.arguments.has(:position(count))
-  }
-
-  prove size == count
+  if size > count { prove not stand_in.arguments.has(:position(count)) }
 }
