@@ -103,7 +103,7 @@ pub fn Format.mismatches_with(
     + overreads(self, original)
     + unwritten_counts(self, original)
   if must_use_all { return hazards + unused_arguments(self, original) }
-  hazards + left_over_positions(self, original)
+  if @style == :operator { hazards + left_over_positions(self, original) } else { hazards }
 }
 
 fn unmet_needs(stand_in: Format, original: Format) -> List<Mismatch> {
@@ -195,12 +195,11 @@ fn unused_arguments(stand_in: Format, original: Format) -> List<Mismatch> {
   mismatches
 }
 
-// The operator raises unless it reads every value in its tuple. A position that the
-// original skips needs no reason, since the stand-in either reads it or leaves out a later one.
+// The operator raises unless it reads every value in its tuple. A position that the original skips
+// needs no reason, since the stand-in either reads it or leaves out a later one.
 fn left_over_positions(stand_in: Format, original: Format) -> List<Mismatch> {
   claim result.is_empty() == leaves_none_over(stand_in, original)
 
-  if stand_in.style != :operator { return [] }
   var mismatches = List<Mismatch>()
   for argument, _ in original.arguments {
     if is_left_over(argument, stand_in, original) { mismatches.push(:unused(argument)) }
