@@ -1,15 +1,12 @@
 # Notes
 
 ## Open questions
-- **May an operator stand-in print more of a text than a percent-style `%.10s` does?** The ticket
-  only speaks of two strings in operator style. It may, as a brace-style one may, since only
-  `printf` can run off the end of a buffer.
-- **What does a call pass for a brace-style original with both positions and names?** The operator
-  takes a tuple or a mapping, and not both. It's taken to get the tuple, so `%s` stands in for
-  `{0} {name}`, and `%(name)s` doesn't.
-- **May the words of today's errors change?** They're kept, as answers that have to stay. So where
-  one says "percent style" it goes for operator style too, and three refusals between those two
-  (`length`, `precision` and `non_integer`) speak of brace style, which has the same limit.
+- **May `%m` go with names?** The ticket only puts it among positions, or alone. A string with names
+  is for Python's `%`, which raises on `%m`. So `%(file)s: %m` is still an error, for an unknown
+  conversion at the `%m`. And though translators may add a `%m`, rule 4 keeps them from adding one
+  where the original's call passes only names, as `failed: %m` would for `%(file)s failed`.
+- **Which is blamed, if a string with `%m` has another fault that stops its translation?** The ticket
+  says that the refusal names `%m`. So the first `%m` is blamed, even in `%p %m` and `%2$s %m %1$s`.
 
 ## Rules that always hold
 1. The type that I'm told to pass suits every placeholder that reads the argument, and a width or a
@@ -27,6 +24,7 @@
    argument missing, left over or of the wrong type.
 9. A translation to or from operator style prints the same text from the same arguments in the same
    order, or it's refused and names a placeholder of the string that I gave, at its offset there.
+10. A `%m` never changes the position or the type of an argument.
 
 ## Other rules
 - A width, a precision or a position can be at most 2,147,483,647, which is C's limit. The digits
@@ -43,23 +41,32 @@
 - An operator stand-in has to read every position that its original's call passes, so an original
   that skips a position has none. Each that the original reads and it leaves out gets one reason,
   `unused`, even if `%n` writes to it.
+- An operator `%s` or a brace `{}` may stand in for a percent-style `%.10s`, since only `printf` can
+  run off the end of a buffer.
+- For a brace-style original with both positions and names, the operator is taken to get the tuple.
+  So `%s` stands in for `{0} {name}`, and `%(name)s` doesn't.
 - A string translates to operator style only if it reads positions 0, 1, 2 and so on, once each, a
-  width and a precision before their value. That's checked first, so the first placeholder that's
-  out of order is blamed even if an earlier one has another fault. `{0.real}` reads position 0.
+  width and a precision before their value. Only `%m` is checked before that, so the first
+  placeholder that's out of order is blamed even if an earlier one has another fault. `{0.real}`
+  reads position 0.
 - Between percent and operator style, a string with names stays as it is. Any other is translated
   if it could go by way of brace style, and an integer may also keep a precision, as in `%8.3d`.
 - The operator ignores the precision in `%.*c`, so its translation, `{1:c}`, doesn't read it.
 - `%d`, `%u`, `%x`, `%hd` and `%hhd` all take a C int, and can stand in for each other. `%c` asks
   for more, a character's code.
 - `%d` can't stand in for `{:d}`, nor `%f` for `{:f}`, since nothing says which C type is passed.
-- A `printf` placeholder that comes after a NUL is an error, and a brace-style one isn't translated
-  to it, since `printf` stops there. Otherwise a NUL is ordinary text.
+- A `printf` placeholder or a `%m` that comes after a NUL is an error, and a brace-style placeholder
+  isn't translated to one, since `printf` stops there. Otherwise a NUL is ordinary text.
 - `%(n)d` takes a finite float too, and `%(n)c` a text of one character, as Python lets them. So
   `%(n)x` and `{n:d}` can't stand in for `%(n)d`.
 - `%n` parses, with a type of its own, so it can only stand in for another `%n`. A stand-in may
   move it, though that changes the count.
 - A flag that C leaves undefined, as in `%05s` or `%#d`, parses but isn't translated. A length that
-  it leaves undefined, as in `%hs`, is an error, and so are extensions such as `%m` and `%b`.
+  it leaves undefined, as in `%hs`, is an error, and so is any extension but `%m`, such as `%b`.
+- `%m` has to be bare, so `%3$m` and `%-m` are errors. It's neither literal text nor an argument.
+- A stand-in may move, repeat, add or drop `%m`. If it has to use every argument, and has no `%m`
+  though its original has, that's one reason, however many the original has.
+- The words of an error name no style that has no part in it.
 - `{user.name}` reads both `user` and a member of it, which has its own type. A stand-in can only
   read the members that its original does. A key of digits is a number, so `{a[01]}` is `{a[1]}`.
 - A nested placeholder is a whole width or a whole precision. Any other, as in `{:{fill}>8}`, is an
