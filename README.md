@@ -30,7 +30,7 @@ the argument at index 1: an integer (C int)
 the argument at index 2: a float (C double)
 unsafe: it needs the argument at index 0 to be an integer (C int), but the original takes text
 {0:s} scored {2:{1}.1f}
-"{name:^10}" at byte 7 can't be translated, since percent style can only put spaces to the left or to the right
+"{name:^10}" at byte 7 can't be translated, since the other style can only put spaces to the left or to the right
 ```
 demo/main.stet is a longer example, which checks a catalog of messages.
 

@@ -44,7 +44,7 @@ Problem is Shown {
       :position_zero => "asks for argument 0, but percent style counts from 1"
       :numbered_position => "numbers an argument, which operator style can't do"
       :mixed_numbering => "mixes numbered and automatically numbered arguments"
-      :mixed_naming => "mixes named and positional arguments, which percent style can't do"
+      :mixed_naming => "mixes named and positional arguments, which its style can't do"
       :after_nul => "comes after a NUL, where printf stops"
       :incompatible_types(argument, earlier, wanted) => {
         "needs {argument} to be {wanted}, but it's already used as {earlier}"
@@ -89,24 +89,25 @@ Feature is Shown {
   fn text(self) -> Text {
     match self {
       :conversion => "the other style has no such conversion"
-      :length => "its length modifier stands for a C type that brace style doesn't have"
-      :precision => "brace style has no such precision for an integer or a character"
+      :length => "its length modifier stands for a C type that the other style doesn't have"
+      :precision => "the other style has no such precision for an integer or a character"
       :alternate_form => "the styles disagree on what # does here"
       :grouping => "the other style can't group digits in that way"
       :fill => "the other style can't pad with that character there"
-      :alignment => "percent style can only put spaces to the left or to the right"
+      :alignment => "the other style can only put spaces to the left or to the right"
       :sign => "printf writes no sign in octal or hexadecimal"
-      :negative_zero => "percent style can't hide the sign of a negative zero"
+      :negative_zero => "the other style can't hide the sign of a negative zero"
       :coercion => "printf has no repr or ascii"
       :unknown_type =>
-        "percent style needs a conversion, and its argument's type doesn't settle one"
+        "the other style needs a conversion, and its argument's type doesn't settle one"
       :integer_as_float => "printf can't read one argument as both an integer and a float"
       :non_integer =>
-        "Python's % also takes a float or a text there, and brace style only an integer"
+        "Python's % also takes a float or a text there, and the other style only an integer"
       :name => "the other style would misread its name"
-      :member => "percent style can't read an attribute or a key"
-      :position_with_names => "percent style can't have both named and positional arguments"
-      :amount_with_names => "percent style can't have both names and a width or precision argument"
+      :member => "the other style can't read an attribute or a key"
+      :position_with_names => "the other style can't have both named and positional arguments"
+      :amount_with_names =>
+        "the other style can't have both names and a width or precision argument"
       :gap => "printf can't step over an earlier argument that's never read"
       :order => "operator style has to read each position once, in order"
       :after_nul => "it comes after a NUL, where printf stops"

@@ -399,6 +399,33 @@ test "a translation keeps the text and the arguments, or names a placeholder" (
   }
 }
 
+fn check_words(words: Str, involved: [Style]) {
+  for style in Style.all {
+    expect involved.has(style) or not words.contains("{style.name} style")
+  }
+
+  expect involved.has(:percent) or not words.contains("printf")
+}
+
+fn check_errors(source: Str, style: Style) {
+  format = parse(source, style) catch error {
+    check_words("{error.problem}", [style])
+    return
+  }
+
+  for other in Style.all {
+    _ = in_style(format, other, assume_text: false, assume_integers: false) catch error {
+      check_words("{error.feature}", [style, other])
+    }
+  }
+}
+
+test "an error names no style that has no part in it" (picks: List<u8>, style: Style) {
+  for end in 0..=picks.size {
+    for size in 1..=min(end, 5) { check_errors(joined(picks[end - size..end]), style) }
+  }
+}
+
 // Fragments seldom make two placeholders that share an argument, so these try every pair.
 
 const brace_options: List<Str> = [
