@@ -16,6 +16,7 @@ pub type Problem =
   | misplaced_nesting
   | contradictory_options
   | misplaced_length
+  | system_error_with_options
   | number_too_large
   | position_zero
   | numbered_position
@@ -40,6 +41,8 @@ Problem is Shown {
       :misplaced_nesting => "has a nested placeholder that isn't just a width or a precision"
       :contradictory_options => "has options that no value can be formatted with"
       :misplaced_length => "has a length modifier that its conversion doesn't take"
+      :system_error_with_options =>
+        "has a position, a flag, a width, a precision or a length, and %m takes none"
       :number_too_large => "has a number above {max_number}"
       :position_zero => "asks for argument 0, but percent style counts from 1"
       :numbered_position => "numbers an argument, which operator style can't do"

@@ -8,7 +8,7 @@ must only panic explicitly
 
 part buffers, negatives, stand_in, translation
 
-import ./arguments { Call, matches, signature_of, suits }
+import ./arguments { Call, Signature, matches, signature_of, suits }
 import ./errors
 import ./faults { has_feature }
 import ./formatters { are_all_reached, have_right_types, takes_negative_width }
@@ -61,6 +61,11 @@ pub type Format {
   // The formatter gets as far as each of them.
   claim are_all_reached(@pieces, @source, @style)
 
+  // Only `printf` knows "%m", so a string that's for Python has none.
+  claim if has_system_error(@pieces) {
+    @style == :percent and every argument, _ in @arguments { argument is not :name(_) }
+  }
+
   // No text is lost.
   claim covers(@pieces, @source, @style)
 
@@ -81,7 +86,14 @@ pub fn parse(source: Str, style: Style) -> Format fails ParseError {
 
   (pieces, is_numbered) = split(source, style)
   if style == :percent { refuse_placeholders_after_nul(pieces, source) }
-  Format { source, style, arguments: signature_of(pieces, style), pieces, is_numbered }
+  arguments = signature_of(pieces, style)
+
+  // A string with names is for Python, which raises on "%m".
+  if style == :percent and has_names(arguments) and first_system_error(pieces) is some(offset) {
+    fail ParseError { placeholder: "%m", offset, problem: :unknown_conversion('m') }
+  }
+
+  Format { source, style, arguments, pieces, is_numbered }
 }
 
 // `printf` stops at a NUL, so it would read fewer arguments than the string seems to, and might
@@ -92,9 +104,29 @@ fn refuse_placeholders_after_nul(pieces: [Piece], source: Str) {
     if piece is :placeholder(found) and found.argument is not :name(_) and found.offset > nul {
       fail ParseError { placeholder: found.source, offset: found.offset, problem: :after_nul }
     }
+
+    if piece is :system_error(offset) and offset > nul {
+      fail ParseError { placeholder: "%m", offset, problem: :after_nul }
+    }
   }
 }
 
+fn has_names(arguments: Signature) -> Bool { arguments.any((argument, _) => argument is :name(_)) }
+
+// Returns the offset of the first "%m".
+fn first_system_error(pieces: [Piece]) -> Size? {
+  for piece in pieces {
+    if piece is :system_error(offset) { return offset }
+  }
+
+  none
+}
+
+spec fn has_system_error(pieces: [Piece]) -> Bool {
+  any piece in pieces { piece is :system_error(_) }
+}
+
+// Returns the pieces that read an argument, so a "%m" isn't among them.
 pub fn Format.placeholders(self) -> List<Placeholder> {
   @pieces.filter_map(piece => if piece is :placeholder(found) { found } else { none })
 }

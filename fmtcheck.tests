@@ -171,6 +171,8 @@ const fragments: List<Text> = [
   "%%",
   "%d",
   "%s",
+  "%m",
+  "m",
   "%1$",
   "%2$",
   "%(a)",
@@ -242,6 +244,10 @@ fn check_pieces(source: Str, style: Style) {
         expect placeholder.offset == rebuilt.size
         rebuilt.add(placeholder.source)
       }
+      :system_error(offset) => {
+        expect offset == rebuilt.size and style == :percent
+        rebuilt.add("%m")
+      }
     }
   }
 
@@ -262,12 +268,35 @@ test "any text can be escaped" (text: Text, style: Style) {
   if text.is_empty() { expect pieces == [] } else { expect pieces == [:literal(text)] }
 }
 
+const printf_parts: List<Str> = [
+  "%m", "%s", "%d", "%*.*f", "%n", "%1$s", "%2$d", "%1$d", "%3$*2$x", "%%", "m", "1$",
+]
+
+// Returns what a string asks of a call, or why it's refused.
+fn demands(parts: [Str]) -> Text {
+  format = parse(parts.join(""), :percent) catch error {
+    return "{error.placeholder} {error.problem}"
+  }
+
+  read = format.placeholders().map(each => (each.argument, each.amount_arguments()))
+  "{format.arguments} {read} {format.is_numbered}"
+}
+
+test "a %m never changes the position or the type of an argument" (picks: List<u8>) {
+  parts = picks.map(pick => printf_parts[Int(pick) % printf_parts.size])
+  for end in 0..=parts.size {
+    near = parts[max(0, end - 5)..end]
+    expect demands(near) == demands(near.filter(part => part != "%m"))
+  }
+}
+
 // Returns each literal, and the arguments that each placeholder reads for its value, width and
 // precision.
 fn outline(format: Format) -> List<Text> {
   format.pieces.map(piece => match piece {
     :literal(text) => "literal {text}"
     :placeholder(placeholder) => "{placeholder.argument} {placeholder.amount_arguments()}"
+    :system_error(_) => "%m"
   })
 }
 
@@ -364,6 +393,13 @@ fn check_operator_translation(
 
 fn check_translation(source: Str, style: Style, assumes: Bool) {
   format = parse(source, style) catch _ { return }
+  if format.pieces.first_where(piece => piece is :system_error(_)) is some(:system_error(offset)) {
+    error = TranslationError { placeholder: "%m", offset, feature: :conversion }
+    expect format.to_brace(assumes) fails error
+    expect format.to_operator(assumes) fails error
+    return
+  }
+
   for other in Style.all {
     if (style == :operator) == (other == :operator) { continue }
     for assume_integers in [false, true] {

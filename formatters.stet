@@ -13,8 +13,11 @@ pub spec fn have_right_types(pieces: [Piece], style: Style) -> Bool {
 // `printf` stops at the first NUL. Python reads on.
 pub spec fn are_all_reached(pieces: [Piece], source: [u8], style: Style) -> Bool {
   style != :percent or every piece in pieces {
-    if piece is :placeholder(found) and found.argument is not :name(_) {
-      every at, byte in source { byte != 0 or at >= found.offset }
+    match piece {
+      :literal(_) => true
+      :placeholder(found) => found.argument is :name(_)
+        or every at, byte in source { byte != 0 or at >= found.offset }
+      :system_error(offset) => every at, byte in source { byte != 0 or at >= offset }
     }
   }
 }

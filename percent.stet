@@ -182,6 +182,9 @@ fn conversion_for(letter: Char) -> Conversion {
 }
 
 fn printf_meaning(letter: Char, length: Length?) -> Meaning {
+  // A bare "%m" is a piece of its own, and never gets here.
+  if letter == 'm' { fail Problem.system_error_with_options }
+
   // %C and %S are POSIX's other names for %lc and %ls.
   if letter is 'C' | 'S' and length is not none { fail Problem.misplaced_length }
   if letter == 'C' {

@@ -1,5 +1,6 @@
 import ./errors { ParseError }
 import ./fmtcheck { parse }
+import ./syntax { Piece }
 
 fn only(source: Str) -> Placeholder {
   [:placeholder(placeholder)] =
@@ -114,6 +115,61 @@ test "an error names its placeholder" {
   expect "{error}" == `"%-4s" at byte 9 mixes numbered and automatically numbered arguments`
 }
 
+fn percent_types(source: Str) -> List<Type> {
+  format = parse(source, :percent)
+  List.filled_by(format.position_count(), index => {
+    format.arguments.get(:position(index)) else panic("expected no gap")
+  })
+}
+
+test percent_types {
+  "%s: %m (%d)"     => [:text, :integer(:int)]
+  "%2$s: %m (%1$d)" => [:integer(:int), :text]
+  "%m%*d%m"         => [:integer(:int), :integer(:int)]
+  "%m"              => []
+  "%m, %m"          => []
+}
+
+fn percent_pieces(source: Str) -> List<Piece> { parse(source, :percent).pieces }
+
+test percent_pieces {
+  "%m"     => [:system_error(0)]
+  "%m, %m" => [:system_error(0), :literal(", "), :system_error(4)]
+  "%%m"    => [:literal("%m")]
+  "%%%m"   => [:literal("%"), :system_error(2)]
+  "é%ms\0" => [:literal("é"), :system_error(2), :literal("s\0")]
+}
+
+test "a %m is among the pieces, but not among the placeholders" {
+  format = parse("%s: %m (%d)", :percent)
+  expect format.pieces[2] == :system_error(4) and format.first_gap() is none
+  expect format.placeholders().map(placeholder => placeholder.source) == ["%s", "%d"]
+}
+
+test "only a bare %m is accepted" {
+  placeholder = each("%3$m", "%-m", "%20m", "%*m", "%.5m", "%lm", "%0m", "%#m", "%.m")
+  error = ParseError { placeholder, offset: 2, problem: :system_error_with_options }
+  expect parse("a {placeholder}", :percent) fails error
+  expect "{error.problem}"
+    == "has a position, a flag, a width, a precision or a length, and %m takes none"
+}
+
+fn percent_error(source: Str) -> (Text, Int, Problem)? {
+  _ = parse(source, :percent) catch error {
+    return (error.placeholder, error.offset, error.problem)
+  }
+
+  none
+}
+
+test percent_error {
+  "%1$s %m %s"  => ("%s", 8, :mixed_numbering)
+  "%(a)s: %m"   => ("%m", 7, :unknown_conversion('m'))
+  "%m %m %(a)s" => ("%m", 0, :unknown_conversion('m'))
+  "%(a)m"       => ("%(a)m", 0, :unknown_conversion('m'))
+  "%m\0%m"      => ("%m", 3, :after_nul)
+}
+
 fn operator_types(source: Str) -> List<Type> { parse(source, :operator).arguments.values() }
 
 fn operator_error(source: Str) -> (Text, Int, Problem)? {
@@ -156,6 +212,7 @@ test operator_error {
   "%'d"          => ("%'d", 0, :unexpected('\''))
   "%lld"         => ("%lld", 0, :misplaced_length)
   "%p"           => ("%p", 0, :unknown_conversion('p'))
+  "a %m"         => ("%m", 2, :unknown_conversion('m'))
   "%5%"          => ("%5%", 0, :unknown_conversion('%'))
   "100%"         => ("%", 3, :unfinished)
   "%2147483647d" => none

@@ -1,4 +1,4 @@
-// Splits a format string into its literal text and its placeholders.
+// Splits a format string into its literal text, its placeholders and each "%m".
 
 import scan
 import ./brace
@@ -39,7 +39,12 @@ pub fn split(source: Str, style: Style) -> (List<Piece>, Bool) fails ParseError 
     literal = read_literal(edit scanner, style)
     if not literal.is_empty() { pieces.push(:literal(literal)) }
     if scanner.is_at_end() { return (pieces, numbering.has_numbered) }
-    pieces.push(:placeholder(read_placeholder(edit scanner, edit numbering)))
+    offset = scanner.offset()
+    if style == :percent and scanner.eat("%m") {
+      pieces.push(:system_error(offset))
+    } else {
+      pieces.push(:placeholder(read_placeholder(edit scanner, edit numbering)))
+    }
   }
 }
 
@@ -101,12 +106,16 @@ pub fn escape(text: Str, style: Style) -> Text {
   }
 }
 
-// Whether the pieces, written out in order, are the source, with each placeholder at its offset.
+// Whether the pieces, written out in order, are the source, with each at its offset.
 pub spec fn covers(pieces: [Piece], source: [u8], style: Style) -> Bool {
   spelled(pieces, style) == source and every index, piece in pieces {
-    if piece is :placeholder(found) {
-      found.offset == spelled(pieces[..index], style).size
+    match piece {
+      :literal(_) => true
+      :placeholder(found) => found.offset == spelled(pieces[..index], style).size
         and appears_at(source, found.source, found.offset)
+      :system_error(offset) => style == :percent
+        and offset == spelled(pieces[..index], style).size
+        and appears_at(source, "%m", offset)
     }
   }
 }
@@ -115,6 +124,7 @@ spec fn spelled(pieces: [Piece], style: Style) -> [u8] {
   pieces.flat_map(piece => match piece {
     :literal(text) => escaped(text, style)
     :placeholder(placeholder) => placeholder.source.bytes
+    :system_error(_) => "%m".bytes
   })
 }
 

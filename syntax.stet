@@ -5,8 +5,12 @@ import ./types { Type }
 // Percent style is for `printf`, unless it has names. Operator style is always for Python's %.
 pub type Style = percent | brace | operator
 
-// A literal holds the text that's printed, so "%%" has become "%", and "{{" has become "{".
-pub type Piece = literal(Text) | placeholder(Placeholder)
+pub type Piece =
+  // The text that's printed, so "%%" has become "%", and "{{" has become "{".
+  | literal(Text)
+  | placeholder(Placeholder)
+  // A "%m" at this byte offset. It prints the text of the last system error, and reads no argument.
+  | system_error(Size)
 
 // Positions count from 0 in every style, so "%1$s" and "{0}" both read `:position(0)`.
 pub type Argument =

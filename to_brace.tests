@@ -10,6 +10,7 @@ fn refused(source: Str) -> Feature? {
 
 test translated {
   `{%d%%}`                       => `{{{:d}%}}`
+  "%s %%m"                       => `{:s} %m`
   "%2$-8.3f"                     => `{1:<8.3f}`
   "%1$s %2$i"                    => `{0:s} {1:d}`
   "%10s|%-10.2s|%3c"             => `{:>10s}|{:<10.2s}|{:>3c}`
@@ -64,6 +65,15 @@ test "a refusal names its placeholder" {
   expect format.to_brace() fails error
   expect "{error}"
     == `"%10p" at byte 6 can't be translated, since the other style has no such conversion`
+}
+
+test "a %m is refused in both other styles, whatever is assumed or else is wrong" {
+  format = parse(each("%s: %m", "%p: %m %m", "%2$s%m%1$s"), :percent)
+  assumes = each(false, true)
+  error = TranslationError { placeholder: "%m", offset: 4, feature: :conversion }
+  expect format.to_brace(assumes) fails error
+  expect format.to_operator(assumes) fails error
+  expect format.to_percent().source == format.source
 }
 
 test "a string that's in brace style already is left as it is" {

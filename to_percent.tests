@@ -14,6 +14,7 @@ fn refused(source: Str) -> Feature? {
 
 test translated {
   `{{{:d}%}}`                     => `{%d%%}`
+  `{0:d}%m`                       => "%1$d%%m"
   `{1:<8.3f} {0:s}`               => "%2$-8.3f %1$s"
   `{:10s}|{:>10.2s}|{:10d}|{:3c}` => "%-10s|%10.2s|%10d|%3c"
   `{:+08d} {:0=8X} {: #.0e}`      => "%+08d %08X % #.0e"

@@ -9,10 +9,17 @@ part of fmtcheck
 // says that every such argument is. The same goes for "%d" and "%c" in operator style.
 pub fn Format.to_brace(self, assume_integers: Bool = false) -> Format fails TranslationError {
   claim terminates
-  claim if succeeds { result.style == :brace }
-  claim if fails error { names_a_fault(error, self) }
+  claim if succeeds { result.style == :brace and not has_system_error(@pieces) }
+  claim if fails error {
+    if has_system_error(@pieces) {
+      names_system_error(error, @pieces)
+    } else {
+      names_a_fault(error, self)
+    }
+  }
 
   if @style == :brace { return self }
+  refuse_system_errors(@pieces)
   is_numbered = needs_numbers(self)
   rewrite(self, :brace, placeholder => {
     text = to_brace.write(placeholder, @style, is_numbered)
@@ -33,7 +40,7 @@ pub fn Format.to_percent(self, assume_text: Bool = false, assume_integers: Bool 
   claim if fails error { names_a_fault(error, self) }
 
   if @style == :percent { return self }
-  is_named = has_names(self)
+  is_named = has_names(@arguments)
   first_nul = @source.bytes.find(0)
   if @style == :operator {
     return rewrite(self, :percent, placeholder => {
@@ -66,8 +73,11 @@ pub fn Format.to_percent(self, assume_text: Bool = false, assume_integers: Bool 
 pub fn Format.to_operator(self, assume_text: Bool = false) -> Format fails TranslationError {
   claim terminates
   claim if succeeds { result.style == :operator and is_in_order(@pieces) }
+  claim if succeeds { not has_system_error(@pieces) }
   claim if fails error {
-    if is_in_order(@pieces) {
+    if has_system_error(@pieces) {
+      names_system_error(error, @pieces)
+    } else if is_in_order(@pieces) {
       names_a_fault(error, self)
     } else {
       error.feature == :order and names_first_break(error, @pieces)
@@ -75,8 +85,9 @@ pub fn Format.to_operator(self, assume_text: Bool = false) -> Format fails Trans
   }
 
   if @style == :operator { return self }
+  refuse_system_errors(@pieces)
   refuse_disorder(@pieces)
-  is_named = has_names(self)
+  is_named = has_names(@arguments)
   if @style == :percent {
     return rewrite(self, :operator, placeholder => {
       if is_named { placeholder.source } else { printf.for_operator(placeholder) }
@@ -97,7 +108,11 @@ pub fn Format.to_operator(self, assume_text: Bool = false) -> Format fails Trans
   rewrite(self, :operator, placeholder => to_percent.write(placeholder, context))
 }
 
-fn has_names(format: Format) -> Bool { format.arguments.any((argument, _) => argument is :name(_)) }
+// Python has nothing like "%m". No other change to the string would help, so it's blamed first.
+fn refuse_system_errors(pieces: [Piece]) {
+  offset = first_system_error(pieces) else return
+  fail TranslationError { placeholder: "%m", offset, feature: :conversion }
+}
 
 // Brace style takes a width after its value and the others before it, so automatic numbering would
 // swap the two.
@@ -120,6 +135,7 @@ fn rewrite(format: Format, style: Style, write: fn(Placeholder) -> Text fails Fe
           feature,
         }
       })
+      :system_error(_) => panic("a string with %m has been refused")
     }
   }
 
@@ -133,5 +149,12 @@ spec fn names_a_fault(error: TranslationError, format: Format) -> Bool {
       and found.source == error.placeholder
       and found.offset == error.offset
       and has_feature(found, error.feature, format.source, format.arguments)
+  }
+}
+
+// Whether the error points to the first "%m".
+spec fn names_system_error(error: TranslationError, pieces: [Piece]) -> Bool {
+  error.placeholder == "%m" and error.feature == :conversion and any at, piece in pieces {
+    piece == :system_error(error.offset) and not has_system_error(pieces[..at])
   }
 }

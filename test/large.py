@@ -17,6 +17,9 @@ CASES = [
     ("percent", "%1$d" * COUNT, 1, "{0:d}" * COUNT),
     ("percent", "%%{" * COUNT, 0, "%{{" * COUNT),
     ("percent", "%" + "-" * COUNT + "5d", 1, "{:<5d}"),
+    ("percent", "%m" * COUNT, 0, None),
+    ("percent", "%s: %m" * COUNT, COUNT, None),
+    ("percent", "%m" * COUNT + "%(a)s", 0, None),
     ("percent", "%2147483647$s", 1, "{2147483646:s}"),
     ("percent", "%" + "(" * COUNT, 0, None),
     ("brace", "".join("{%d:d}" % n for n in reversed(numbers)), COUNT, "".join(f"%{n + 1}$d" for n in reversed(numbers))),
@@ -32,6 +35,7 @@ OPERATOR_CASES = [
     ("operator", "percent", "%s%*d" * (COUNT // 2), 3 * COUNT // 2, "%s%*d" * (COUNT // 2)),
     ("percent", "operator", "".join(f"%{n + 1}$ld" for n in numbers), COUNT, "%d" * COUNT),
     ("brace", "operator", "".join("{%d:{%d}d}" % (2 * n + 1, 2 * n) for n in numbers), 2 * COUNT, "%*d" * COUNT),
+    ("percent", "operator", "%d" * COUNT + "%m", COUNT, None),
     ("brace", "operator", "{2147483647}", 1, None),
 ]
 

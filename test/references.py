@@ -157,6 +157,8 @@ def check_printf_types():
     singles = combinations(["%"], ["", "-0"], ["", "9", "*"], ["", ".", ".*"], conversions)
     sources = combinations(singles, ["%%", "%s", "%*f"])
     sources += combinations(["%1$", "%2$"], ["", "*3$"], "dfs", [" %2$s", " %1$d"])
+    sources += combinations(["", "%m", "%%m"], singles, ["%m", "%m%s", "%%%m%m%*f"])
+    sources += combinations(["%m%1$", "%2$"], ["", "*3$"], "dfs", ["%m %2$s", " %1$d%m"])
     for source, report in reports("percent", sources):
         if "already used" in (report.get("problem") or ""):
             continue
@@ -206,6 +208,9 @@ def check_c_types():
     lengths = ["", "hh", "h", "l", "ll", "j", "z", "t", "L", "q", "hl", "lh", "hhh", "lll", "LL"]
     sources = combinations(["%"], lengths, string.ascii_letters)
     for (source, report), wanted in zip(reports("percent", sources), gcc_types(sources), strict=True):
+        if source == "%m":  # It isn't ISO C, and gcc asks no type of it.
+            assert not report.get("problem") and not report["arguments"] and wanted is None
+            continue
         ours = None if report.get("problem") else C_TYPES[report["arguments"][0][1]]
         assert ours == wanted, (source, ours, wanted)
     return len(sources)
@@ -218,6 +223,6 @@ run(
     (check_operator_syntax, 59_000),
     (check_brace_syntax, 120_000),
     (check_brace_fields, 9000),
-    (check_printf_types, 1200),
+    (check_printf_types, 4800),
     (check_c_types, 780),
 )
