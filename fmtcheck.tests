@@ -141,6 +141,53 @@ test "a stand-in can be made to use every argument" {
   expect parse("%2$d %1$s", :percent).can_stand_in_for(original, must_use_all: true)
 }
 
+test "a stand-in may move, repeat or add a %m, even if it has to use every argument" {
+  (stand_in, original) = each(
+    (`%m: "%2$s", Block %1$u`, `block %u in "%s": %m`),
+    ("%m %u %s %m", `block %u in "%s": %m`),
+    (`"%s": %m`, `cannot load "%s"`),
+    ("%m", "%m, %m"),
+    ("%m", "failed"),
+  )
+
+  expect parse(stand_in, :percent)
+    .can_stand_in_for(parse(original, :percent), must_use_all: each(false, true))
+}
+
+test "a %m doesn't stand in for an argument" {
+  expect percent_mismatches("%m: %s", `block %u in "%s": %m`)
+    == [:wrong_type(:position(0), int, :text)]
+  expect percent_mismatches("%m %2$s", "%u %s") == [:skipped(:position(0))]
+  expect percent_mismatches("%s", "%m") == [:not_passed(:position(0))]
+}
+
+test "a stand-in may drop %m, unless it has to use every argument" {
+  original = parse(each(`cannot write "%s": %m`, "%m %s %m"), :percent)
+  (source, style) = each(
+    (`"%s": m`, Style.percent),
+    ("%s %%m", Style.percent),
+    (`{} %m`, Style.brace),
+    ("%s", Style.operator),
+  )
+
+  stand_in = parse(source, style)
+  expect stand_in.can_stand_in_for(original)
+  expect stand_in.mismatches_with(original, must_use_all: true) == [:no_system_error]
+}
+
+fn mismatches_for_adding_m(original: Str, style: Style) -> List<Mismatch> {
+  parse("failed: %m", :percent).mismatches_with(parse(original, style))
+}
+
+// Python raises on `"failed: %m" % {"file": …}`.
+test mismatches_for_adding_m {
+  "%(file)s failed", :percent  => [:system_error_with_names]
+  "%(file)s failed", :operator => [:system_error_with_names]
+  `{file.name} failed`, :brace => [:system_error_with_names]
+  `{0:s} {file}`, :brace       => []
+  "%s failed", :operator       => []
+}
+
 test "positions are counted, and gaps are found" {
   gapped = parse(`{0} {name} {3.real}`, :brace)
   expect gapped.position_count() == 4 and gapped.first_gap() == 1
@@ -162,6 +209,9 @@ test "a mismatch is described in words" {
     == "it may read past the end of the argument at index 1, where the original stops at a precision"
   expect "{Mismatch.unwritten(:position(1))}"
     == "it doesn't write a count to the argument at index 1, as the original does"
+  expect "{Mismatch.no_system_error}" == "it has no %m, though the original does"
+  expect "{Mismatch.system_error_with_names}"
+    == "it has a %m, but the original's names are for Python, which raises on that"
 }
 
 // Random text seldom parses, so these tests join fragments that mean something to one style or

@@ -10,6 +10,9 @@ pub type Mismatch =
   | may_be_negative(Argument)  // A brace-style stand-in takes a width or a precision from it.
   | may_overread(Argument)  // A text that the original only reads as far as a precision.
   | unwritten(Argument)  // The original writes a count to it with %n, and the stand-in doesn't.
+  // The original has a %m and the stand-in doesn't, though the caller forbids that.
+  | no_system_error
+  | system_error_with_names  // The stand-in has a %m, but the original's call passes only names.
 
 Mismatch is Shown {
   fn text(self) -> Text {
@@ -26,13 +29,16 @@ Mismatch is Shown {
       :may_overread(argument) =>
         "it may read past the end of {argument}, where the original stops at a precision"
       :unwritten(argument) => "it doesn't write a count to {argument}, as the original does"
+      :no_system_error => "it has no %m, though the original does"
+      :system_error_with_names =>
+        "it has a %m, but the original's names are for Python, which raises on that"
     }
   }
 }
 
 // Whether this string is safe with every call that was right for the original. It may leave out an
-// argument that's only printed, unless `must_use_all` is set. In operator style it can't leave out
-// a position either way.
+// argument that's only printed, or "%m", unless `must_use_all` is set. In operator style it can't
+// leave out a position either way.
 pub fn Format.can_stand_in_for(self, original: Format, must_use_all: Bool = false) -> Bool {
   claim if result {
     every call: Call {
@@ -83,6 +89,13 @@ pub fn Format.can_stand_in_for(self, original: Format, must_use_all: Bool = fals
     reads_whole_tuple(self, original, original.position_count())
   }
 
+  // Nor is Python's %, the only percent-style formatter that takes names, given a "%m".
+  claim if result and has_system_error(@pieces) {
+    every argument, _ in original.arguments {
+      if argument is :name(_) { original.position_count() > 0 }
+    }
+  }
+
   claim result == is_stand_in(self, original, must_use_all)
 
   @mismatches_with(original, must_use_all).is_empty()
@@ -102,7 +115,11 @@ pub fn Format.mismatches_with(
     + new_amounts(self, original)
     + overreads(self, original)
     + unwritten_counts(self, original)
-  if must_use_all { return hazards + unused_arguments(self, original) }
+    + new_system_error(self, original)
+  if must_use_all {
+    return hazards + unused_arguments(self, original) + lost_system_error(self, original)
+  }
+
   if @style == :operator { hazards + left_over_positions(self, original) } else { hazards }
 }
 
@@ -184,6 +201,22 @@ fn counters(format: Format) -> Set<Argument> {
   written
 }
 
+// A call that passes only names goes to Python's %, even if the stand-in reads none of them.
+fn new_system_error(stand_in: Format, original: Format) -> List<Mismatch> {
+  claim result.is_empty() == gives_python_no_system_error(stand_in, original)
+
+  if first_system_error(stand_in.pieces) is none { return [] }
+  is_for_python = has_names(original.arguments) and original.position_count() == 0
+  if is_for_python { [:system_error_with_names] } else { [] }
+}
+
+fn lost_system_error(stand_in: Format, original: Format) -> List<Mismatch> {
+  claim result == if keeps_system_error(stand_in, original) { [] } else { [:no_system_error] }
+
+  if first_system_error(original.pieces) is none { return [] }
+  if first_system_error(stand_in.pieces) is none { [:no_system_error] } else { [] }
+}
+
 fn unused_arguments(stand_in: Format, original: Format) -> List<Mismatch> {
   claim result.is_empty() == uses_all(stand_in, original)
 
@@ -222,7 +255,9 @@ spec fn is_stand_in(stand_in: Format, original: Format, must_use_all: Bool) -> B
     and reads_no_further(stand_in, original)
     and writes_all_counts(stand_in, original)
     and leaves_none_over(stand_in, original)
-    and (uses_all(stand_in, original) or not must_use_all)
+    and gives_python_no_system_error(stand_in, original)
+    and ((uses_all(stand_in, original) and keeps_system_error(stand_in, original))
+      or not must_use_all)
 }
 
 spec fn asks_no_more(stand_in: Format, original: Format) -> Bool {
@@ -259,6 +294,16 @@ spec fn leaves_none_over(stand_in: Format, original: Format) -> Bool {
 
 spec fn uses_all(stand_in: Format, original: Format) -> Bool {
   every argument, _ in original.arguments { stand_in.arguments.has(argument) }
+}
+
+spec fn gives_python_no_system_error(stand_in: Format, original: Format) -> Bool {
+  not has_system_error(stand_in.pieces)
+    or (any argument, _ in original.arguments { argument is :position(_) })
+    or every argument, _ in original.arguments { argument is not :name(_) }
+}
+
+spec fn keeps_system_error(stand_in: Format, original: Format) -> Bool {
+  has_system_error(stand_in.pieces) or not has_system_error(original.pieces)
 }
 
 proof fn operator_has_no_gap(format: Format) {

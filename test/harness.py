@@ -1,6 +1,7 @@
 """Gives the scripts the package, and the real formatters that it's compared with."""
 
 import ctypes
+import errno
 import itertools
 import json
 import os
@@ -9,7 +10,7 @@ import sys
 import tempfile
 
 # Nothing else says what a string really prints, so a machine without these fails and doesn't skip.
-libc = ctypes.CDLL(None)
+libc = ctypes.CDLL(None, use_errno=True)
 if sys.version_info < (3, 11) or not hasattr(libc, "parse_printf_format"):
     sys.exit("the comparisons need Python 3.11 and glibc")
 
@@ -58,6 +59,7 @@ def snprintf(source, values, kinds):
         return ctypes.c_int(value) if "C int)" in kind else ctypes.c_long(value)
 
     buffer = ctypes.create_string_buffer(1000)
+    ctypes.set_errno(errno.ENOENT)  # So that "%m" always prints the same.
     size = libc.snprintf(buffer, ctypes.c_size_t(len(buffer)), source.encode(), *map(in_c, values, kinds))
     assert 0 <= size < len(buffer), source
     return buffer.raw[:size].decode()

@@ -49,6 +49,7 @@ STRINGS = [("brace", source) for source in both_orders(BRACE, "0", "1") + both_o
 STRINGS += [("brace", source) for source in ["", "{}|{}", "{a.x:d}", "{a.x}|{a.y:s}", "{a.y:{a.x}}", "{a.y}"]]
 STRINGS += [("percent", source) for source in both_orders(PRINTF, "1$", "2$") + both_orders(PYTHON, "a", "b")]
 STRINGS += [("percent", source) for source in both_orders(PRINTF, "", "") + [""]]
+STRINGS += [("percent", source) for source in ["%m", "%m|%m", "%m|%d", "%4s|%m|%.1f", "%2$d|%m|%1$4s", "%m|%*s|%m"]]
 STRINGS += [("brace", source) for source in ["{0}|{a}", "{0}|{2}"]]
 STRINGS += [("operator", source) for source in both_orders(OPERATOR, "", "") + both_orders(PYTHON, "a", "b") + [""]]
 
@@ -102,10 +103,15 @@ def runs_in_python(style, source, call):
 
 def run_in_printf(source, call, original_report):
     """printf misreads a wrong argument in silence, so each placeholder is also given its own, alone."""
-    kinds = positional_kinds(original_report)
+    # It can't get past a position that the original skips, nor at a name.
+    known = {field(name): kind for name, kind in original_report["arguments"]}
+    kinds = [known[name] for name in itertools.takewhile(known.__contains__, map(str, itertools.count()))]
     values = [call[str(index)] for index in range(len(kinds))]
     automatic, expected = itertools.count(), []
     for placeholder in source.split("|"):
+        if placeholder == "%m":
+            expected.append(snprintf(placeholder, [], []))
+            continue
         written = [int(number) - 1 for number in re.findall(r"(\d)\$", placeholder)]
         indexes = written[1:] + written[:1] or [next(automatic) for _ in range(1 + placeholder.count("*"))]
         read_as = ["an integer (C int)"] * placeholder.count("*") + [READ_AS[re.search("[a-zL]+$", placeholder)[0]]]
@@ -124,8 +130,9 @@ def check_stand_ins():
             style, source, _ = valid[index]
             if any(abs(call[name]) > 1 << 31 for name in starred(style, source)):
                 continue  # README.md leaves out a width or a precision that's too large to print.
+            has_only_names = call and not any(name.isdigit() for name in call)
             try:
-                if is_for_printf(style, source):
+                if is_for_printf(style, source) and not has_only_names:
                     run_in_printf(source, call, original[2])
                 else:
                     run_in_python(style, source, call)
