@@ -5,8 +5,9 @@
   is for Python's `%`, which raises on `%m`. So `%(file)s: %m` is still an error, for an unknown
   conversion at the `%m`. And though translators may add a `%m`, rule 4 keeps them from adding one
   where the original's call passes only names, as `failed: %m` would for `%(file)s failed`.
-- **Which is blamed, if a string with `%m` has another fault that stops its translation?** The ticket
-  says that the refusal names `%m`. So the first `%m` is blamed, even in `%p %m` and `%2$s %m %1$s`.
+- **Which is blamed, if a string with `%m` has another fault that stops its translation?** The
+  ticket says that the refusal names `%m`. So the first `%m` is blamed, even in `%p %m` and in
+  `%2$s %m %1$s`.
 
 ## Rules that always hold
 1. The type that I'm told to pass suits every placeholder that reads the argument, and a width or a

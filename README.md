@@ -3,6 +3,8 @@ A Stet package for linters and translation tools. It reads format strings in per
 
 Percent style is POSIX `printf` (`%2$-8.3f`), or Python's `%` if it has names (`%(name)s`). Brace style is Python 3.11's `str.format` (`{name:>10}`). Operator style is Python's `%` whether or not it has names (`%-10s %r`), so choose it for any string that Python formats with `%`.
 
+Percent style also takes `%m`, which prints the text of the last system error and reads no argument. **Not every system knows `%m`.** Linux's C libraries do, but it isn't in ISO C or in POSIX's `printf`, so check the systems that your program runs on. Only the bare form is accepted, and not in a string with names, since Python raises on it.
+
 Add it to your project with `stet add DIR local/fmtcheck`, where DIR is this folder.
 
 ```stet
@@ -38,15 +40,17 @@ demo/main.stet is a longer example, which checks a catalog of messages.
 | Call | What it gives |
 |-|-|
 | `parse(source, style)` | A `Format`, or a `ParseError` with the placeholder, its byte offset and the `Problem`. The style is `:percent`, `:brace` or `:operator` |
-| `format.pieces`, `format.placeholders()` | The literal text, unescaped, and each placeholder's argument, flags, width, precision and conversion (syntax.stet) |
+| `format.pieces`, `format.placeholders()` | The literal text, unescaped, and each placeholder's argument, flags, width, precision and conversion (syntax.stet). Each `%m` is a piece of its own, `:system_error(offset)`, and isn't among `placeholders()` |
 | `format.arguments` | A Map from each `Argument` to its `Type` (types.stet). Positions count from 0 in every style |
 | `format.position_count()`, `format.first_gap()` | How many positional arguments to pass, and the first that's skipped |
-| `format.can_stand_in_for(original)`, `format.mismatches_with(original)` | Whether it's safe in the original's place, and why not. With `must_use_all: true`, it can't leave an argument out |
+| `format.can_stand_in_for(original)`, `format.mismatches_with(original)` | Whether it's safe in the original's place, and why not. With `must_use_all: true`, it can't leave an argument out, or have no `%m` where the original has one |
 | `format.to_brace()`, `format.to_percent()`, `format.to_operator()` | An equivalent `Format`, or a `TranslationError` with the placeholder and the `Feature` that would be lost (errors.stet) |
 
 **Types** are sets of values. `{:.1f}` takes any number and `{:d}` only an integer, so the first can stand in for the second, and an argument that both read is an integer. In `printf` the size counts too, so `%d` and `%ld` are incompatible.
 
 **A stand-in** may reorder, repeat and restyle arguments, and leave out any but one that `%n` writes to. It can't read one that the original doesn't, or ask more of one. In percent style it can't open a gap before one that it reads, as `%2$s` does for `%f %s`, or read further into a text than a percent-style original does, since `%.4s` and `%.*s` may be given a buffer with no NUL. In brace style it can only take a width or a precision from an argument that a brace-style original takes one from too. A negative one raises, except where Python reads its `-` as a sign, so `{0:+{1}d}` can't stand in for `{0:{1}d}`.
+
+A stand-in may move, repeat, add or drop `%m`. But it can't have one if the original reads only names, as `%(file)s` does, since that call goes to Python.
 
 In operator style a stand-in also has to read every position that the original's call passes, since the operator raises on one that's left over. It may leave out names. **A call is taken to pass exactly as many positions as the original counts, as one tuple, or its names as one mapping.** So nothing is said of a call that passes more positions, or a bare value as in `"%s" % value`, which may itself be a tuple.
 
@@ -64,30 +68,34 @@ Safe means that it doesn't raise, or read an argument as the wrong type. It may 
 
 The translation's `arguments` has the C types to pass. It doesn't cover a Python object that pads or prints in a way of its own, as `True` does in `{a:>5}`, or the literal text after a NUL, where `printf` stops.
 
+Neither brace nor operator style has `%m`, so a string with one is refused for that `conversion`, at its first `%m`.
+
 Operator style can't number its arguments, so a string only translates to it if it reads positions 0, 1, 2 and so on, once each, with a width and a precision before their value. `{1:{0}d}` becomes `%*d`, and `{1} {0}` is refused for its `order`.
 - **Between operator and brace style** no C value is involved. Only two of the limits above remain: negative widths and precisions, and objects that print in a way of their own. `%d` and `%c` need `to_brace(assume_integers: true)`, and `{:8}` needs `to_operator(assume_text: true)`.
 - **Between operator and percent style,** a string with names stays as it is. Any other has all the limits above. The operator's `%s` needs `to_percent(assume_text: true)`, and its `%d` and `%c` need `assume_integers: true` there too. The other direction needs no assumption.
 
 ## What's proved
 These hold for every string that `parse` accepts, and for every translation.
-- **No text is lost.** Writing out the pieces in order, with each literal's `%` or braces doubled, gives the source, and each placeholder is at its `offset`.
-- **`printf` reaches every placeholder.** None that's for it comes after a NUL.
+- **No text is lost.** Writing out the pieces in order, with each literal's `%` or braces doubled, gives the source, and each placeholder and `%m` is at its offset.
+- **`printf` reaches every placeholder.** None that's for it comes after a NUL, and nor does a `%m`.
+- **A `%m` is never an argument.** The positions and types below come from the placeholders alone. Only a percent-style string without names has a `%m`, and its translation to another style is always refused, for the first one.
 - **Numbering isn't mixed.** If `is_numbered` is true, the string reads a position, and each that it reads for a value, a width or a precision has a number in the text. If it's false, none has, and they count up from 0 in the formatter's order. In operator style it's always false.
 - **A placeholder's type is just what its formatter takes,** given the conversion, length and options that were read. That's by the rules of C and Python as formatters.stet writes them down.
 - **A call has the types in `arguments` exactly when it suits every placeholder,** where a width or a precision from an argument needs an integer. The step that combines the types refuses a string only if no call could suit it.
-- **A stand-in suits every call that suits its original,** and accepts every negative width or precision that the original does. Between percent-style strings, it stays inside any buffer that the original does. It writes to every argument that the original's `%n` does. It's accepted exactly when it follows the rule for a stand-in above. A call is described by its values' types, so this says nothing of how large a number or a width is.
+- **A stand-in suits every call that suits its original,** and accepts every negative width or precision that the original does. Between percent-style strings, it stays inside any buffer that the original does. It writes to every argument that the original's `%n` does. It's accepted exactly when it follows the rules for a stand-in above, including those for `%m`. A call is described by its values' types, so this says nothing of how large a number or a width is.
 - **The operator finds no position missing or left over.** A stand-in in operator style reads each position up to its original's `position_count()`, once and in order, and no other.
-- **Only a string whose positions are in order is translated to operator style.** Any other is refused for `order`, at the first placeholder that breaks it, and one that's in order is never refused for that.
+- **Only a string whose positions are in order is translated to operator style.** Any other that has no `%m` is refused for `order`, at the first placeholder that breaks it, and one that's in order is never refused for that.
 
 And of refusals and bad input:
-- A `TranslationError` has the text and offset of a placeholder in the string that was given. Unless it's for `order`, that placeholder has the flag, conversion, kind of argument or earlier NUL that its `Feature` is about. A `ParseError` quotes text that's at its offset.
+- A `TranslationError` has the text and offset of a placeholder or a `%m` in the string that was given. Unless it's for `order` or `%m`, that placeholder has the flag, conversion, kind of argument or earlier NUL that its `Feature` is about. A `ParseError` quotes text that's at its offset.
 - Parsing, comparing and translating always end, and no index or sum in them goes out of range, apart from the count of placeholders, which is checked as it runs. They have a few explicit panics, for cases that would be bugs in the package. One checks, on every call, that a translation parses.
 
 ## What's only tested
 The scripts in test/ need Python 3.11, gcc, and glibc with its locale sources. They fail without them.
-- **Reading a placeholder:** where it ends, its options, the values of its numbers, and that a valid string is accepted. Some 220,000 brace strings are compared with what Python accepts, 1,200 percent strings with glibc's parser, 8,000 that have names and 129,000 in operator style with the values that Python takes, and every length modifier on every letter with the C type that gcc asks for (test/references.py). That a percent or operator string with both names and positions is refused is proved only of the code that numbers arguments.
+- **Reading a placeholder:** where it ends, its options, the values of its numbers, and that a valid string is accepted. Some 220,000 brace strings are compared with what Python accepts, 4,800 percent strings with glibc's parser, 8,000 that have names and 129,000 in operator style with the values that Python takes, and every length modifier on every letter with the C type that gcc asks for (test/references.py). That a percent or operator string with both names and positions is refused is proved only of the code that numbers arguments.
+- **Reading `%m`:** that the bare form is accepted and no other, by examples. That taking each `%m` out of a string changes none of its positions, types or refusals is tested on generated strings without names or NULs.
 - **That a translation prints the same.** Some 69,000 of one placeholder, and 78,000 of several, are run through `snprintf` and Python beside their originals. `%'d` is also run in three locales that group digits (test/translations.py).
 - **That a translation keeps the literals and the arguments, and asks for the types listed above,** on generated strings and on pairs of placeholders. So is the rule that whatever could go by way of brace style is translated between the other two.
 - **That a stand-in really runs.** Some 135,000 accepted pairs are run through Python or `snprintf`, with calls that suit the original (test/stand_ins.py). The strings have up to two placeholders, and no `%p` or `%n`, and every text has a NUL at its end.
-- **That an error blames the right placeholder** where several have the same flag. Faults are planted among harmless placeholders for a translation. Which features are refused, a `ParseError`'s choice of placeholder, and the contents of a `Mismatch` are checked by examples.
+- **That an error blames the right placeholder** where several have the same flag. Faults are planted among harmless placeholders for a translation. Which features are refused, a `ParseError`'s choice of placeholder, and the contents of a `Mismatch` are checked by examples. That an error's words name no style which has no part in it is tested on generated strings too.
 - **Size.** Strings of 500,000 placeholders are parsed, compared and translated, in about a second each (test/large.py).
