@@ -1,6 +1,6 @@
 import ./errors { ParseError }
 import ./fmtcheck { parse }
-import ./syntax { Piece }
+import ./syntax { Argument, Piece }
 
 fn only(source: Str) -> Placeholder {
   [:placeholder(placeholder)] =
@@ -115,17 +115,16 @@ test "an error names its placeholder" {
   expect "{error}" == `"%-4s" at byte 9 mixes numbered and automatically numbered arguments`
 }
 
-fn percent_types(source: Str) -> List<Type> {
-  format = parse(source, :percent)
-  List.filled_by(format.position_count(), index => {
-    format.arguments.get(:position(index)) else panic("expected no gap")
-  })
+fn percent_arguments(source: Str) -> List<(Argument, Type)> {
+  parse(source, :percent).arguments.map((argument, expected) => (copy argument, expected))
 }
 
-test percent_types {
-  "%s: %m (%d)"     => [:text, :integer(:int)]
-  "%2$s: %m (%1$d)" => [:integer(:int), :text]
-  "%m%*d%m"         => [:integer(:int), :integer(:int)]
+const int = Type.integer(:int)
+
+test percent_arguments {
+  "%s: %m (%d)"     => [(:position(0), :text), (:position(1), int)]
+  "%2$s: %m (%1$d)" => [(:position(1), :text), (:position(0), int)]
+  "%m%*d%m"         => [(:position(0), int), (:position(1), int)]
   "%m"              => []
   "%m, %m"          => []
 }
