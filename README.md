@@ -75,20 +75,28 @@ Operator style can't number its arguments, so a string only translates to it if 
 - **Between operator and percent style,** a string with names stays as it is. Any other has all the limits above. The operator's `%s` needs `to_percent(assume_text: true)`, and its `%d` and `%c` need `assume_integers: true` there too. The other direction needs no assumption.
 
 ## What's proved
-These hold for every string that `parse` accepts, and for every translation.
-- **No text is lost.** Writing out the pieces in order, with each literal's `%` or braces doubled, gives the source, and each placeholder and `%m` is at its offset.
-- **`printf` reaches every placeholder.** None that's for it comes after a NUL, and nor does a `%m`.
-- **A `%m` is never an argument.** The positions and types below come from the placeholders alone. Only a percent-style string without names has a `%m`, and its translation to another style is always refused, for the first one.
-- **Numbering isn't mixed.** If `is_numbered` is true, the string reads a position, and each that it reads for a value, a width or a precision has a number in the text. If it's false, none has, and they count up from 0 in the formatter's order. In operator style it's always false.
-- **A placeholder's type is just what its formatter takes,** given the conversion, length and options that were read. That's by the rules of C and Python as formatters.stet writes them down.
-- **A call has the types in `arguments` exactly when it suits every placeholder,** where a width or a precision from an argument needs an integer. The step that combines the types refuses a string only if no call could suit it.
-- **A stand-in suits every call that suits its original,** and accepts every negative width or precision that the original does. Between percent-style strings, it stays inside any buffer that the original does. It writes to every argument that the original's `%n` does. It's accepted exactly when it follows the rules for a stand-in above, including those for `%m`. A call is described by its values' types, so this says nothing of how large a number or a width is.
-- **The operator finds no position missing or left over.** A stand-in in operator style reads each position up to its original's `position_count()`, once and in order, and no other.
-- **Only a string whose positions are in order is translated to operator style.** Any other that has no `%m` is refused for `order`, at the first placeholder that breaks it, and one that's in order is never refused for that.
+These rules hold for every `Format`, whether it was parsed or translated. They start from the placeholders as the package read them. Reading a placeholder correctly is only tested, and so is that a translation prints the same.
 
-And of refusals and bad input:
-- A `TranslationError` has the text and offset of a placeholder or a `%m` in the string that was given. Unless it's for `order` or `%m`, that placeholder has the flag, conversion, kind of argument or earlier NUL that its `Feature` is about. A `ParseError` quotes text that's at its offset.
-- Parsing, comparing and translating always end, and no index or sum in them goes out of range, apart from the count of placeholders, which is checked as it runs. They have a few explicit panics, for cases that would be bugs in the package. One checks, on every call, that a translation parses.
+Of one string:
+- **No text is lost.** Writing out the pieces in order, with each literal's `%` or braces doubled, gives the source. Each placeholder and `%m` is at its offset.
+- **No `printf` placeholder or `%m` comes after a NUL,** where `printf` stops.
+- **A `%m` is never an argument.** Only a percent-style string without names can have one. Translating that string to another style is always refused, at its first `%m`.
+- **Numbering isn't mixed.** Either every position has a number in the text or none has, including those for widths and precisions. `is_numbered` says which. Positions without numbers count up from 0, in the order in which the formatter takes them. Operator style never has numbers.
+- **A placeholder's type is what its formatter takes,** by the rules of C and Python as formatters.stet writes them down. Those rules ask more than the real formatters in two places. `printf`'s `%c` needs a character's code, though C takes any int. And they leave out Python objects that act as numbers or format themselves, such as a `Decimal`.
+- **A call suits every placeholder exactly when it has the types in `arguments`.** A width or a precision from an argument counts as an integer, though Python also lets `{0:{1}}` take its options as text. The step that combines an argument's types refuses a string only if no call could suit it.
+
+Of a stand-in, when each string goes to the formatter of its own style:
+- **It suits every call that suits its original.** That's about the values' types, and says nothing of how large a number or a width is.
+- **It takes every negative width or precision** that the original does.
+- **It stays inside any buffer** that the original does, if both are in percent style.
+- **It writes to every argument** that the original's `%n` does.
+- **In operator style, it finds no position missing or left over.** It reads just the positions that its original counts, once each and in order.
+- **It's accepted exactly when it follows the rules for a stand-in above,** including those for `%m`. Precisions and members are compared as they're written, so a few safe ones are refused, such as `%1$d %2$.0s` for `%.*s`, and `{a.b}` for `{a.b.c}`.
+
+Of refusals and bad input:
+- **Only a string whose positions are in order is translated to operator style.** One that's out of order is refused for `order`, at the first placeholder that breaks it, unless it has a `%m`. One that's in order is never refused for that.
+- **An error points into the string that was given.** A `ParseError` quotes the text at its offset. A `TranslationError` names a placeholder or a `%m`, which has the flag, conversion or other feature that it's refused for.
+- **Parsing, comparing and translating always end,** and no index or sum in them goes out of range, apart from the count of placeholders, which is checked as it runs. They also have a few explicit panics, for cases that would be bugs in the package. That no string reaches one is only tested. One of them checks, on every call, that a translation parses.
 
 ## What's only tested
 The scripts in test/ need Python 3.11, gcc, and glibc with its locale sources. They fail without them.
