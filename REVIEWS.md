@@ -31,3 +31,33 @@ Each was seen. The likeliest to hurt come first.
 - NOTES.md allows a nested placeholder that's a whole width. `{0:{1:d}}` is one, and Python takes it, but it's an error.
 - Two safe stand-ins are refused: `%1$d %2$.0s` for `%.*s`, as one that "may read past the end", and `{a.b}` for `{a.b.c}`, as reading a `.b` "which the original doesn't".
 - The comment on `Format.arguments` says that they're in the order in which they're first read. For `{:{}d}` they're 1 and then 0, though Python reads the value first.
+
+## 2027-01-07, at e72bdd6
+**No bug found.** This review looked where the one above didn't. Its questions are numbered on from that one's, which are still open.
+
+### What was tried
+All of it went through a caller in a project of its own.
+- **Pieces.** 210,000 strings in the three styles, built from a known answer. Every literal, `%m`, byte offset, flag, width, precision, length and conversion came back as it was built. A fault planted in each string was blamed at its offset.
+- **Real Python.** 10,958 literals that 13,689 source files give to `%` or `.format`. The 14 that were refused are all in Python's own tests. Each is wrong, or has options that are listed above or in NOTES.md as refused. `position_count()` matched each call whose arguments could be counted, except three in tests that pass too many or too few.
+- **Every Unicode character** as a name, a key, a fill, a width, a precision, a conversion and a literal, beside Python 3.11. They differ only on the digits of question 11, and on a NUL for a conversion or a coercion, which is refused.
+- **Chains.** 146,000 strings were translated two to four times in a row. Within README.md's limits, each last string printed what the first did.
+- **Floats.** 64,000 runs in all three styles, with the smallest and largest doubles, ties and precisions up to 1,100. Only README.md's `%#g` case differed, which also happens on values as small as 99.5, for `%#.2g`.
+- **Large failures.** Thirteen shapes, such as a comparison with 1.2 million reasons, and an error or a refusal after 400,000 good placeholders. Time grew in line with size, and each took under a second.
+- **As a dependency.** `stet prove deps` passes, 200 tasks can share one `Format`, and a caller can't forge or change one.
+
+### For the owner to decide
+Each was seen. The likeliest to hurt come first.
+
+7. **Should a string that's translated to another style and back keep its C types?** A tool might show translators brace style, and then convert their work back for `printf`. Each step succeeds and follows README.md, but the result can be unsafe for the first call. Only comparing it with the first string shows that.
+   - `%lld bytes` becomes `{:d} bytes` and then `%d bytes`, which prints 5,000,000,000 as 705032704. `%u` comes back as `%d`, and prints 3,000,000,000 as -1294967296. Even the comparison accepts that one.
+   - `%.4s` becomes `{:.4s}`, for which `{:s}` is safe. That comes back as `%s`, which may read past a buffer with no NUL.
+8. **Should a stand-in be able to choose what `%n` writes?** NOTES.md lets it move a `%n`. With a width it can also set the count: for `%d%n` and the value 7, the original writes 1, and `%65d%n` writes 65. It's called safe, though a program that uses the count as an index would then be at the translator's mercy.
+9. **Should `must_use_all` mean that each argument is shown?** It only asks that each is read. It accepts `%.0s owes %d` for `%s owes %d`, which prints no name, and `{user.id}` for `{user} ({user.id})`. It also accepts `%d% done, left` for `%d%% done, %d left`, where the undoubled `%` makes `% d`, and prints `50 3one, left`.
+10. **May one argument be read by both `%s` and `%p`?** `%1$s at %1$p` is refused for incompatible types, though it runs, and `gcc -Wall -Wextra` accepts it. Rule 2 in NOTES.md turns on whether a `char *` counts as a pointer.
+11. **Should the 110 digits that Python 3.11 doesn't know be refused?** NOTES.md names this gap. A placeholder that has Kawi's zero, U+11F50, for its position is called safe for `{0}`, and raises `KeyError`.
+12. **Is a `complex` "a number"?** `{z:.2f}` prints one. `%(z).2f` is both its translation and a safe stand-in, and raises on one. README.md leaves out objects that act as numbers, but this one is built in.
+
+### Harmless differences from what's written
+- A `ParseError` may quote only the start of its placeholder: `%0$` for `%0$d`, `%99999999999` for `%99999999999d`, and `{a[}` for `{a[}]!x}`. It quotes control characters as they are, such as an escape.
+- For a brace-style original, `mismatches_with` gives only a percent stand-in's first gap. `%3$s` gets one reason for `{0:s} {1:s} {2:s}`, and two for `%s %s %s`.
+- `{0:d} {0:n}` is refused to percent style, though the string shows that the argument is an integer, so `%1$d %1$'d` would do.
