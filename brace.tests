@@ -73,6 +73,7 @@ test types {
   `{0:d} {0:.1f}` => [(:position(0), integer)]
   `{0:,} {0:.3}`  => [(:position(0), :float(:any_size))]
   `{a.b:d}`       => [(:name("a"), :anything), (:member(:name("a"), ".b"), integer)]
+  `{user.name}`   => [(:name("user"), :anything), (:member(:name("user"), ".name"), :anything)]
 }
 
 test problem {

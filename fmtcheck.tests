@@ -141,6 +141,34 @@ test "a stand-in can be made to use every argument" {
   expect parse("%2$d %1$s", :percent).can_stand_in_for(original, must_use_all: true)
 }
 
+test "a stand-in can't print an object of which the original reads only members" {
+  (stand_in, style, original) = each(
+    (`{user}`, Style.brace, `{user.name}`),
+    (`{user.name} {user!r}`, Style.brace, `{user.name}`),
+    ("%(user)r", Style.operator, `{user.name}`),
+    ("%(user)s", Style.percent, `{user.name}`),
+    ("%s", Style.operator, `{0[id]}`),
+    (`{a.b}`, Style.brace, `{a.b.c}`),
+  )
+
+  expect not parse(stand_in, style).can_stand_in_for(parse(original, :brace))
+}
+
+test "a stand-in that reads only members of an argument leaves the argument itself out" {
+  original = parse(`{user} ({user.id})`, :brace)
+  stand_in = parse(`{user.id}`, :brace)
+  expect stand_in.can_stand_in_for(original)
+  expect stand_in.mismatches_with(original, must_use_all: true) == [:unused(:name("user"))]
+}
+
+test "a stand-in may restyle the objects and the members that its original prints" {
+  (stand_in, original) =
+    each((`Hi {user.name!r}`, `{user.name}`), (`{user.id}: {user!r}`, `{user} ({user.id})`))
+
+  expect parse(stand_in, :brace)
+    .can_stand_in_for(parse(original, :brace), must_use_all: each(false, true))
+}
+
 test "a stand-in may move, repeat or add a %m, even if it has to use every argument" {
   (stand_in, original) = each(
     (`%m: "%2$s", Block %1$u`, `block %u in "%s": %m`),
