@@ -116,6 +116,18 @@ pub spec fn suits(call: Call, pieces: [Piece], style: Style) -> Bool {
   }
 }
 
+// Whether the argument itself is a placeholder's value, width or precision. Reading a member of it
+// doesn't count.
+pub spec fn is_used(argument: Argument, pieces: [Piece]) -> Bool {
+  any piece in pieces { piece is :placeholder(found) and is_used_by(argument, found) }
+}
+
+spec fn is_used_by(argument: Argument, found: Placeholder) -> Bool {
+  found.argument == argument
+    or found.width == :from_argument(argument)
+    or found.precision == :from_argument(argument)
+}
+
 spec fn can_read(call: Call, argument: Argument, expected: Type) -> Bool {
   supplies(call, argument, expected)
     and if argument is :member(owner, _) { call.has(owner) } else { true }

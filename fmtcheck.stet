@@ -8,7 +8,7 @@ must only panic explicitly
 
 part buffers, negatives, stand_in, translation
 
-import ./arguments { Call, Signature, matches, signature_of, suits }
+import ./arguments { Call, Signature, is_used, matches, signature_of, suits }
 import ./errors
 import ./faults { has_feature }
 import ./formatters { are_all_reached, have_right_types, takes_negative_width }

@@ -46,6 +46,20 @@ pub fn Format.can_stand_in_for(self, original: Format, must_use_all: Bool = fals
     }
   }
 
+  // Nor does it print any value that the original doesn't use, such as the owner of a member.
+  claim if result {
+    every argument: Argument {
+      if is_used(argument, @pieces) { is_used(argument, original.pieces) }
+    }
+  }
+
+  // Nor, if it has to use them all, does it leave out a value that the original uses.
+  claim if result and must_use_all {
+    every argument: Argument {
+      if is_used(argument, original.pieces) { is_used(argument, @pieces) }
+    }
+  }
+
   // Nor does Python raise on a negative width or precision, unless it did for the original.
   claim if result {
     every call: Call, negative: Set<Argument> {
