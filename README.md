@@ -50,6 +50,8 @@ demo/main.stet is a longer example, which checks a catalog of messages.
 
 **A stand-in** may reorder, repeat and restyle arguments, and leave out any but one that `%n` writes to. It can't read one that the original doesn't, or ask more of one. In percent style it can't open a gap before one that it reads, as `%2$s` does for `%f %s`, or read further into a text than a percent-style original does, since `%.4s` and `%.*s` may be given a buffer with no NUL. In brace style it can only take a width or a precision from an argument that a brace-style original takes one from too. A negative one raises, except where Python reads its `-` as a sign, so `{0:+{1}d}` can't stand in for `{0:{1}d}`.
 
+Reading a member isn't using its owner. If the original reads only members of an argument, a stand-in in any style can't use the argument itself, so `{user}` is unsafe for `{user.name}`. And with `must_use_all`, `{user.id}` leaves `user` out of `{user} ({user.id})`.
+
 A stand-in may move, repeat, add or drop `%m`. But it can't have one if the original reads only names, as `%(file)s` does, since that call goes to Python.
 
 In operator style a stand-in also has to read every position that the original's call passes, since the operator raises on one that's left over. It may leave out names. **A call is taken to pass exactly as many positions as the original counts, as one tuple, or its names as one mapping.** So nothing is said of a call that passes more positions, or a bare value as in `"%s" % value`, which may itself be a tuple.
@@ -87,6 +89,7 @@ Of one string:
 
 Of a stand-in, when each string goes to the formatter of its own style:
 - **It suits every call that suits its original.** That's about the values' types, and says nothing of how large a number or a width is.
+- **It uses only arguments and members that the original uses,** as a value, a width or a precision. So it never prints an object of which the original reads only members. With `must_use_all`, it uses all of them.
 - **It takes every negative width or precision** that the original does.
 - **It stays inside any buffer** that the original does, if both are in percent style.
 - **It writes to every argument** that the original's `%n` does.

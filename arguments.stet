@@ -20,6 +20,8 @@ pub fn signature_of(pieces: [Piece], style: Style) -> Signature fails ParseError
     }
   }
 
+  claim if succeeds { lists_used(result, pieces) }
+
   // Only a string that no call could suit is refused.
   claim if fails {
     every call: Call { not suits(call, pieces, style) }
@@ -42,6 +44,8 @@ pub fn signature_of(pieces: [Piece], style: Style) -> Signature fails ParseError
     invariant every index: Size {
       signature.has(:position(index)) == positions_in(pieces[..done], style).has(index)
     }
+
+    invariant lists_used(signature, pieces[..done])
 
     :placeholder(placeholder) = piece else continue
     add_placeholder(edit signature, placeholder, style) catch problem {
@@ -120,6 +124,21 @@ pub spec fn suits(call: Call, pieces: [Piece], style: Style) -> Bool {
 // doesn't count.
 pub spec fn is_used(argument: Argument, pieces: [Piece]) -> Bool {
   any piece in pieces { piece is :placeholder(found) and is_used_by(argument, found) }
+}
+
+// Whether the signature has every argument that's used, and no other but the owner of a member.
+pub spec fn lists_used(signature: Signature, pieces: [Piece]) -> Bool {
+  every argument: Argument {
+    if is_used(argument, pieces) {
+      signature.has(argument)
+    } else {
+      not signature.has(argument) or is_owner(argument, signature)
+    }
+  }
+}
+
+spec fn is_owner(argument: Argument, signature: Signature) -> Bool {
+  any member, _ in signature { member is :member(owner, _) and owner == argument }
 }
 
 spec fn is_used_by(argument: Argument, found: Placeholder) -> Bool {

@@ -6,9 +6,9 @@ pub module
 // The strings come from translators and from other people's code.
 must only panic explicitly
 
-part buffers, negatives, stand_in, translation
+part buffers, members, negatives, stand_in, translation
 
-import ./arguments { Call, Signature, is_used, matches, signature_of, suits }
+import ./arguments { Call, Signature, is_used, lists_used, matches, signature_of, suits }
 import ./errors
 import ./faults { has_feature }
 import ./formatters { are_all_reached, have_right_types, takes_negative_width }
@@ -57,6 +57,9 @@ pub type Format {
   // The types are what the placeholders need, and each of those is what its formatter takes.
   claim every call: Call { matches(call, @arguments) == suits(call, @pieces, @style) }
   claim have_right_types(@pieces, @style)
+
+  // The arguments are those that the placeholders use, and the owners of their members.
+  claim lists_used(@arguments, @pieces)
 
   // The formatter gets as far as each of them.
   claim are_all_reached(@pieces, @source, @style)

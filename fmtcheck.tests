@@ -41,7 +41,10 @@ test percent_mismatches {
 test brace_mismatches {
   `{1}`, `{} {}`                   => []
   `{n} {n:.1f}`, `{n:d}`           => []
-  `{user}`, `{user.name}`          => []
+  `{user}`, `{user.name}`          => [:whole_object(:name("user"))]
+  `{a.b} {a!r} {a}`, `{a.b}`       => [:whole_object(:name("a"))]
+  `{a}`, `{x:{a.b}}`               => [:whole_object(:name("a"))]
+  `{a}`, `{a.b:{a}}`               => []
   `{0:>{1}s}`, `{0:{1}s}`          => []
   `{0:.{1}f} {1}`, `{0:+{1}f}`     => []
   `{0:<{1}} {1}`, `{0:{1}f}`       => []
@@ -69,7 +72,9 @@ test operator_mismatches {
   "%*s", "%x %s", :operator                       => []
   "%s", `{0} {1}`, :brace                         => [:unused(:position(1))]
   "%s %r", `{0} {1}`, :brace                      => []
-  "%s", `{0.real} {name}`, :brace                 => []
+  "%s", `{0} {name}`, :brace                      => []
+  "%s", `{0.real} {name}`, :brace                 => [:whole_object(:position(0))]
+  "%(user)r", `{user.name}`, :brace               => [:whole_object(:name("user"))]
   "%(name)s", `{0.real} {name}`, :brace           => [:unused(:position(0))]
   "%s %s", `{1}`, :brace                          => [:not_passed(:position(0))]
   "", `{2147483647}`, :brace                      => [:unused(:position(2147483647))]
@@ -231,6 +236,8 @@ test "a mismatch is described in words" {
     "it skips the argument at index 0, which printf needs in order to find the later ones",
   ]
 
+  expect "{Mismatch.whole_object(:name("user"))}"
+    == `it uses the argument "user" itself, but the original reads only members of it`
   expect "{Mismatch.may_be_negative(:name("n"))}"
     == `it takes a width or a precision from the argument "n", which the original lets be negative`
   expect "{Mismatch.may_overread(:position(1))}"

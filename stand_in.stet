@@ -5,6 +5,7 @@ part of fmtcheck
 pub type Mismatch =
   | not_passed(Argument)  // The stand-in reads it, and the original doesn't.
   | wrong_type(Argument, Type, Type)  // What the original takes, and then what the stand-in needs.
+  | whole_object(Argument)  // The stand-in uses it, and the original reads only members of it.
   | skipped(Argument)  // A percent-style stand-in leaves it out, but reads a later one.
   | unused(Argument)  // The stand-in leaves it out, though the operator or the caller forbids that.
   | may_be_negative(Argument)  // A brace-style stand-in takes a width or a precision from it.
@@ -21,6 +22,8 @@ Mismatch is Shown {
       :wrong_type(argument, passed, needed) => {
         "it needs {argument} to be {needed}, but the original takes {passed}"
       }
+      :whole_object(argument) =>
+        "it uses {argument} itself, but the original reads only members of it"
       :skipped(argument) =>
         "it skips {argument}, which printf needs in order to find the later ones"
       :unused(argument) => "it leaves out {argument}"
@@ -125,6 +128,7 @@ pub fn Format.mismatches_with(
   claim result.is_empty() == is_stand_in(self, original, must_use_all)
 
   hazards = unmet_needs(self, original)
+    + whole_objects(self, original)
     + new_gaps(self, original)
     + new_amounts(self, original)
     + overreads(self, original)
@@ -234,9 +238,19 @@ fn lost_system_error(stand_in: Format, original: Format) -> List<Mismatch> {
 fn unused_arguments(stand_in: Format, original: Format) -> List<Mismatch> {
   claim result.is_empty() == uses_all(stand_in, original)
 
+  hidden = mere_owners(stand_in)
+  was_hidden = mere_owners(original)
   var mismatches = List<Mismatch>()
   for argument, _ in original.arguments {
-    if not stand_in.arguments.has(argument) { mismatches.push(:unused(argument)) }
+    invariant mismatches.is_empty() == every done, _ in original.arguments {
+      _rest.has(done)
+        or (stand_in.arguments.has(done) and (was_hidden.has(done) or not hidden.has(done)))
+    }
+
+    is_reduced_to_members = hidden.has(argument) and not was_hidden.has(argument)
+    if is_reduced_to_members or not stand_in.arguments.has(argument) {
+      mismatches.push(:unused(argument))
+    }
   }
 
   mismatches
@@ -264,6 +278,7 @@ fn is_left_over(argument: Argument, stand_in: Format, original: Format) -> Bool 
 
 spec fn is_stand_in(stand_in: Format, original: Format, must_use_all: Bool) -> Bool {
   asks_no_more(stand_in, original)
+    and uses_no_more(stand_in, original)
     and adds_no_gap(stand_in, original)
     and adds_no_amount(stand_in, original)
     and reads_no_further(stand_in, original)
@@ -307,7 +322,8 @@ spec fn leaves_none_over(stand_in: Format, original: Format) -> Bool {
 }
 
 spec fn uses_all(stand_in: Format, original: Format) -> Bool {
-  every argument, _ in original.arguments { stand_in.arguments.has(argument) }
+  (every argument, _ in original.arguments { stand_in.arguments.has(argument) })
+    and uses_no_more(original, stand_in)
 }
 
 spec fn gives_python_no_system_error(stand_in: Format, original: Format) -> Bool {
