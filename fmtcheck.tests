@@ -174,6 +174,21 @@ test "a stand-in may restyle the objects and the members that its original print
     .can_stand_in_for(parse(original, :brace), must_use_all: each(false, true))
 }
 
+test "a stand-in can't take a width or a precision from a value that the original only prints" {
+  (stand_in, original, style) = each(
+    ("%*s", "%d bytes in %s", Style.percent),
+    ("%.*s", "%d bytes in %s", Style.percent),
+    ("%*s", "%x %s", Style.operator),
+  )
+
+  expect not parse(stand_in, style).can_stand_in_for(parse(original, style))
+}
+
+test "a stand-in may take a width from an argument that the original takes one from" {
+  expect percent_mismatches(each("%-*s", "%2$*1$s"), "%*s") == []
+  expect operator_mismatches("%*s", `{1:>{0}s}`, :brace) == []
+}
+
 test "a stand-in may move, repeat or add a %m, even if it has to use every argument" {
   (stand_in, original) = each(
     (`%m: "%2$s", Block %1$u`, `block %u in "%s": %m`),
