@@ -63,6 +63,13 @@ pub fn Format.can_stand_in_for(self, original: Format, must_use_all: Bool = fals
     }
   }
 
+  // Nor does a value that the original only prints decide how much is printed.
+  claim if result {
+    every argument: Argument {
+      if is_amount(argument, @pieces) { is_amount(argument, original.pieces) }
+    }
+  }
+
   // Nor does Python raise on a negative width or precision, unless it did for the original.
   claim if result {
     every call: Call, negative: Set<Argument> {
@@ -300,6 +307,13 @@ spec fn adds_no_gap(stand_in: Format, original: Format) -> Bool {
     if stand_in.style == :percent and has_gap_at(stand_in, index) {
       original.style == :percent and has_gap_at(original, index)
     }
+  }
+}
+
+spec fn is_amount(argument: Argument, pieces: [Piece]) -> Bool {
+  any piece in pieces {
+    piece is :placeholder(found)
+      and (found.width == :from_argument(argument) or found.precision == :from_argument(argument))
   }
 }
 

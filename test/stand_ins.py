@@ -128,8 +128,6 @@ def check_stand_ins():
         count += len(accepted)
         for call, index in itertools.product(calls(*original), accepted):
             style, source, _ = valid[index]
-            if any(abs(call[name]) > 1 << 31 for name in starred(style, source)):
-                continue  # README.md leaves out a width or a precision that's too large to print.
             has_only_names = call and not any(name.isdigit() for name in call)
             try:
                 if is_for_printf(style, source) and not has_only_names:
