@@ -27,6 +27,7 @@
    order, or it's refused and names a placeholder of the string that I gave, at its offset there.
 10. A `%m` never changes the position or the type of an argument.
 11. A safe stand-in never prints an object of which the original reads only members.
+12. A safe stand-in never takes a width or a precision from a value that the original only prints.
 
 ## Other rules
 - A width, a precision or a position can be at most 2,147,483,647, which is C's limit. The digits

@@ -48,7 +48,9 @@ demo/main.stet is a longer example, which checks a catalog of messages.
 
 **Types** are sets of values. `{:.1f}` takes any number and `{:d}` only an integer, so the first can stand in for the second, and an argument that both read is an integer. In `printf` the size counts too, so `%d` and `%ld` are incompatible.
 
-**A stand-in** may reorder, repeat and restyle arguments, and leave out any but one that `%n` writes to. It can't read one that the original doesn't, or ask more of one. In percent style it can't open a gap before one that it reads, as `%2$s` does for `%f %s`, or read further into a text than a percent-style original does, since `%.4s` and `%.*s` may be given a buffer with no NUL. In brace style it can only take a width or a precision from an argument that a brace-style original takes one from too. A negative one raises, except where Python reads its `-` as a sign, so `{0:+{1}d}` can't stand in for `{0:{1}d}`.
+**A stand-in** may reorder, repeat and restyle arguments, and leave out any but one that `%n` writes to. It can't read one that the original doesn't, or ask more of one. In percent style it can't open a gap before one that it reads, as `%2$s` does for `%f %s`, or read further into a text than a percent-style original does, since `%.4s` and `%.*s` may be given a buffer with no NUL.
+
+In every style it can only take a width or a precision from an argument that the original takes one from too, so `%*s` is unsafe for `%d bytes in %s`. For a brace-style stand-in, that original has to be in brace style as well. A negative one raises there, except where Python reads its `-` as a sign, so `{0:+{1}d}` can't stand in for `{0:{1}d}`.
 
 Reading a member isn't using its owner. If the original reads only members of an argument, a stand-in in any style can't use the argument itself, so `{user}` is unsafe for `{user.name}`. And with `must_use_all`, `{user.id}` leaves `user` out of `{user} ({user.id})`.
 
@@ -90,6 +92,7 @@ Of one string:
 Of a stand-in, when each string goes to the formatter of its own style:
 - **It suits every call that suits its original.** That's about the values' types, and says nothing of how large a number or a width is.
 - **It uses only arguments and members that the original uses,** as a value, a width or a precision. So it never prints an object of which the original reads only members. With `must_use_all`, it uses all of them.
+- **It takes a width or a precision only from an argument that the original takes one from.**
 - **It takes every negative width or precision** that the original does.
 - **It stays inside any buffer** that the original does, if both are in percent style.
 - **It writes to every argument** that the original's `%n` does.

@@ -6,7 +6,7 @@ pub module
 // The strings come from translators and from other people's code.
 must only panic explicitly
 
-part buffers, members, negatives, stand_in, translation
+part buffers, members, negatives, sizes, stand_in, translation
 
 import ./arguments { Call, Signature, is_used, lists_used, matches, signature_of, suits }
 import ./errors

@@ -14,14 +14,18 @@ test percent_mismatches {
   "%s", "%s: %d"                 => []
   "%x %d", "%hd %c"              => []
   "%d %f", "%*f"                 => []
-  "%*f", "%d %f"                 => []
+  "%*f", "%d %f"                 => [:not_an_amount(:position(0))]
+  "%*s", "%d bytes in %s"        => [:not_an_amount(:position(0))]
+  "%.*s", "%d bytes in %s"       => [:not_an_amount(:position(0))]
+  "%2$*1$.*1$f", "%d %f"         => [:not_an_amount(:position(0))]
+  "%.*f", "%*f"                  => []
   "%2$.1f", "%2$-8.3f"           => []
   "%(n)s", "%(n)d of %(all)d"    => []
   "%d %s", "%s %d"               => [:wrong_type(:position(0), :text, int), :wrong_type(:position(1), int, :text)]
   "%ld", "%d"                    => [:wrong_type(:position(0), int, :integer(:long))]
   "%c", "%d"                     => [:wrong_type(:position(0), int, :character(:int))]
   "%n", "%p"                     => [:wrong_type(:position(0), :pointer, :counter(:int))]
-  "%*d", "%d"                    => [:not_passed(:position(1))]
+  "%*d", "%d"                    => [:not_passed(:position(1)), :not_an_amount(:position(0))]
   "100% sure", "100%% sure"      => [:not_passed(:position(0))]
   "%(nom)s", "%(name)s"          => [:not_passed(:name("nom"))]
   "%2$s", "%f %s"                => [:skipped(:position(0))]
@@ -69,7 +73,7 @@ test operator_mismatches {
   "one file", "%(n)d files", :operator            => []
   "%s", "%(n)d files", :operator                  => [:not_passed(:position(0))]
   "%s", "%.10s", :operator                        => []
-  "%*s", "%x %s", :operator                       => []
+  "%*s", "%x %s", :operator                       => [:not_an_amount(:position(0))]
   "%s", `{0} {1}`, :brace                         => [:unused(:position(1))]
   "%s %r", `{0} {1}`, :brace                      => []
   "%s", `{0} {name}`, :brace                      => []
@@ -255,6 +259,8 @@ test "a mismatch is described in words" {
     == `it uses the argument "user" itself, but the original reads only members of it`
   expect "{Mismatch.may_be_negative(:name("n"))}"
     == `it takes a width or a precision from the argument "n", which the original lets be negative`
+  expect "{Mismatch.not_an_amount(:position(0))}"
+    == "it takes a width or a precision from the argument at index 0, which the original doesn't"
   expect "{Mismatch.may_overread(:position(1))}"
     == "it may read past the end of the argument at index 1, where the original stops at a precision"
   expect "{Mismatch.unwritten(:position(1))}"

@@ -9,8 +9,11 @@ pub type Mismatch =
   | skipped(Argument)  // A percent-style stand-in leaves it out, but reads a later one.
   | unused(Argument)  // The stand-in leaves it out, though the operator or the caller forbids that.
   | may_be_negative(Argument)  // A brace-style stand-in takes a width or a precision from it.
+  // The stand-in takes a width or a precision from it, and the original doesn't. Brace style has
+  // `may_be_negative` instead.
+  | not_an_amount(Argument)
   | may_overread(Argument)  // A text that the original only reads as far as a precision.
-  | unwritten(Argument)  // The original writes a count to it with %n, and the stand-in doesn't.
+  | unwritten(Argument)     // The original writes a count to it with %n, and the stand-in doesn't.
   // The original has a %m and the stand-in doesn't, though the caller forbids that.
   | no_system_error
   | system_error_with_names  // The stand-in has a %m, but the original's call passes only names.
@@ -29,6 +32,8 @@ Mismatch is Shown {
       :unused(argument) => "it leaves out {argument}"
       :may_be_negative(argument) =>
         "it takes a width or a precision from {argument}, which the original lets be negative"
+      :not_an_amount(argument) =>
+        "it takes a width or a precision from {argument}, which the original doesn't"
       :may_overread(argument) =>
         "it may read past the end of {argument}, where the original stops at a precision"
       :unwritten(argument) => "it doesn't write a count to {argument}, as the original does"
@@ -138,6 +143,7 @@ pub fn Format.mismatches_with(
     + whole_objects(self, original)
     + new_gaps(self, original)
     + new_amounts(self, original)
+    + values_as_amounts(self, original)
     + overreads(self, original)
     + unwritten_counts(self, original)
     + new_system_error(self, original)
@@ -288,6 +294,7 @@ spec fn is_stand_in(stand_in: Format, original: Format, must_use_all: Bool) -> B
     and uses_no_more(stand_in, original)
     and adds_no_gap(stand_in, original)
     and adds_no_amount(stand_in, original)
+    and takes_known_amounts(stand_in, original)
     and reads_no_further(stand_in, original)
     and writes_all_counts(stand_in, original)
     and leaves_none_over(stand_in, original)
