@@ -193,6 +193,29 @@ test "a stand-in may take a width from an argument that the original takes one f
   expect operator_mismatches("%*s", `{1:>{0}s}`, :brace) == []
 }
 
+test "a stand-in can't have a huge width or precision that its original doesn't" {
+  (stand_in, original, style) = each(
+    ("%1001d", "%d", Style.percent),
+    ("%.1001d", "%d", Style.percent),
+    ("%2000000000d", "%d", Style.percent),
+    ("%2001s", "%2000s", Style.percent),
+    ("%1001r", "%s", Style.operator),
+    (`{:.1001f}`, `{:f}`, Style.brace),
+  )
+
+  expect not parse(stand_in, style).can_stand_in_for(parse(original, style))
+}
+
+test "a stand-in's width may be 1,000, or as large as any in its original" {
+  expect percent_mismatches("%1000d", "%d") == []
+  expect percent_mismatches("%-2000s", "%2000s") == []
+  expect percent_mismatches("%2000s %d", "%s %.2000d") == []
+}
+
+test "a huge width is still read and translated" {
+  expect parse("%2000000000d", :percent).to_brace().source == `{:2000000000d}`
+}
+
 test "a stand-in may move, repeat or add a %m, even if it has to use every argument" {
   (stand_in, original) = each(
     (`%m: "%2$s", Block %1$u`, `block %u in "%s": %m`),
