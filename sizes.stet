@@ -59,3 +59,13 @@ proof fn brace_rule_is_stricter(stand_in: Format, original: Format) {
     }
   }
 }
+
+// Whether every width and precision that's written as a number is at most this.
+spec fn has_no_number_above(most: Int, pieces: [Piece]) -> Bool {
+  every piece in pieces {
+    if piece is :placeholder(found) {
+      not (found.width is some(:fixed(width)) and width > most)
+        and not (found.precision is some(:fixed(precision)) and precision > most)
+    }
+  }
+}

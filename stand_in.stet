@@ -75,6 +75,15 @@ pub fn Format.can_stand_in_for(self, original: Format, must_use_all: Bool = fals
     }
   }
 
+  // Nor does it ask for more than 1,000 characters or digits, unless the original asks for as many.
+  claim if result {
+    every most: Int {
+      if most >= 1000 and has_no_number_above(most, original.pieces) {
+        has_no_number_above(most, @pieces)
+      }
+    }
+  }
+
   // Nor does Python raise on a negative width or precision, unless it did for the original.
   claim if result {
     every call: Call, negative: Set<Argument> {
