@@ -79,8 +79,9 @@
 - `%'d` becomes `{:n}`. That isn't translated back, since it also takes floats.
 - A brace stand-in can't take a width from an integer that the original only prints, or from a `*`,
   since it may be negative. So `{1:>{0}s}` can't stand in for `%*s`, though it's its translation.
-- A stand-in needn't be safe for huge numbers. `{:.1f}` stands in for `{:d}` and raises on 10**400,
-  and `{:2000000000}` for `{:5}` fills 2 GB.
+- A stand-in needn't be safe for huge numbers. `{:.1f}` stands in for `{:d}` and raises on 10**400.
+- The limit on a stand-in's written widths and precisions is one for the whole string, and isn't on
+  their sum. Each argument that's printed with one above it gets one reason.
 - Reading a member says nothing of its owner's type, so `{0:d} {0[0]}` parses.
 - `{:.1f}` is translated to `printf`'s `%.1f`, unless the string shows that the argument is an
   integer, as `{0:d} {0:.1f}` does.

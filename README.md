@@ -52,6 +52,8 @@ demo/main.stet is a longer example, which checks a catalog of messages.
 
 In every style it can only take a width or a precision from an argument that the original takes one from too, so `%*s` is unsafe for `%d bytes in %s`. For a brace-style stand-in, that original has to be in brace style as well. A negative one raises there, except where Python reads its `-` as a sign, so `{0:+{1}d}` can't stand in for `{0:{1}d}`.
 
+**A stand-in is unsafe if it has a width or a precision written as a number above 1,000, and above every such number in its original.** So `%1001d` is unsafe for `%d`, and `%-2000s` is safe for `%2000s`. Parsing and translating have no such limit.
+
 Reading a member isn't using its owner. If the original reads only members of an argument, a stand-in in any style can't use the argument itself, so `{user}` is unsafe for `{user.name}`. And with `must_use_all`, `{user.id}` leaves `user` out of `{user} ({user.id})`.
 
 A stand-in may move, repeat, add or drop `%m`. But it can't have one if the original reads only names, as `%(file)s` does, since that call goes to Python.
@@ -59,7 +61,7 @@ A stand-in may move, repeat, add or drop `%m`. But it can't have one if the orig
 In operator style a stand-in also has to read every position that the original's call passes, since the operator raises on one that's left over. It may leave out names. **A call is taken to pass exactly as many positions as the original counts, as one tuple, or its names as one mapping.** So nothing is said of a call that passes more positions, or a bare value as in `"%s" % value`, which may itself be a tuple.
 
 Safe means that it doesn't raise, or read an argument as the wrong type. It may print a different value, as `%u` and `%hhd` do for `%d`, or have a flag that C leaves undefined. It also leaves out these values:
-- a width or a precision that's too large to print
+- a width or a precision that's too large to print, if the original writes one as large, or takes one from the same argument
 - an integer that's too large for Python to make a float of, or to write in decimal
 - a Python object that formats itself in a way of its own
 
@@ -90,9 +92,10 @@ Of one string:
 - **A call suits every placeholder exactly when it has the types in `arguments`.** A width or a precision from an argument counts as an integer, though Python also lets `{0:{1}}` take its options as text. The step that combines an argument's types refuses a string only if no call could suit it.
 
 Of a stand-in, when each string goes to the formatter of its own style:
-- **It suits every call that suits its original.** That's about the values' types, and says nothing of how large a number or a width is.
+- **It suits every call that suits its original.** That's about the values' types, and says nothing of how large a value is.
 - **It uses only arguments and members that the original uses,** as a value, a width or a precision. So it never prints an object of which the original reads only members. With `must_use_all`, it uses all of them.
 - **It takes a width or a precision only from an argument that the original takes one from.**
+- **It writes no width or precision above 1,000,** unless the original writes one at least as large.
 - **It takes every negative width or precision** that the original does.
 - **It stays inside any buffer** that the original does, if both are in percent style.
 - **It writes to every argument** that the original's `%n` does.

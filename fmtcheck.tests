@@ -37,6 +37,12 @@ test percent_mismatches {
   "%1$s %1$.5s", "%.4s"          => [:may_overread(:position(0))]
   "%d %.4s", "%.*s"              => [:may_overread(:position(1))]
   "%3$.*1$s %2$d", "%*.*s"       => [:may_overread(:position(2))]
+  "%1001d", "%d"                 => [:too_large(:position(0), 1000)]
+  "%.1001d", "%d"                => [:too_large(:position(0), 1000)]
+  "%2000000000d", "%d"           => [:too_large(:position(0), 1000)]
+  "%2001s", "%2000s"             => [:too_large(:position(0), 2000)]
+  "%1$1001.1001d %1$2000d", "%d" => [:too_large(:position(0), 1000)]
+  "%*.1001f", "%*f"              => [:too_large(:position(1), 1000)]
   "%2$n%1$s", "%s%n"             => []
   "%s", "%s%n"                   => [:unwritten(:position(1))]
   "%2147483647$s", ""            => [:not_passed(:position(2147483646))]
@@ -56,6 +62,7 @@ test brace_mismatches {
   `{2:{1}}`, `{0:{1}} {2:8}`       => [:may_be_negative(:position(1))]
   `{0:{1}s}`, `{0:s} {1:d}`        => [:may_be_negative(:position(1))]
   `{x:.{n}f}`, `{x:{w}f} {n:d}`    => [:may_be_negative(:name("n"))]
+  `{:.1001f}`, `{:f}`              => [:too_large(:position(0), 1000)]
   `{n:d}`, `{n}`                   => [:wrong_type(:name("n"), :anything, :integer(:any_size))]
   `{:.3}`, `{:f}`                  => [:wrong_type(:position(0), :number, :text_or_float)]
   `{user.password}`, `{user.name}` => [:not_passed(:member(:name("user"), ".password"))]
@@ -284,6 +291,8 @@ test "a mismatch is described in words" {
     == `it takes a width or a precision from the argument "n", which the original lets be negative`
   expect "{Mismatch.not_an_amount(:position(0))}"
     == "it takes a width or a precision from the argument at index 0, which the original doesn't"
+  expect "{Mismatch.too_large(:position(0), 1000)}"
+    == "it gives the argument at index 0 a width or a precision above 1000"
   expect "{Mismatch.may_overread(:position(1))}"
     == "it may read past the end of the argument at index 1, where the original stops at a precision"
   expect "{Mismatch.unwritten(:position(1))}"

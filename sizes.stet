@@ -2,6 +2,9 @@
 
 part of fmtcheck
 
+// Any stand-in may write a width or a precision of up to this.
+const modest_number = 1000
+
 // Returns the arguments that the stand-in takes a width or a precision from, though the original
 // doesn't. Brace style has a stricter rule in negatives.stet, which gives each of those a reason.
 fn values_as_amounts(stand_in: Format, original: Format) -> List<Mismatch> {
@@ -35,6 +38,43 @@ fn amount_arguments(format: Format) -> Set<Argument> {
   amounts
 }
 
+// Returns the arguments that the stand-in prints with too large a width or precision.
+fn huge_numbers(stand_in: Format, original: Format) -> List<Mismatch> {
+  claim result.is_empty() == writes_no_huge_number(stand_in, original)
+
+  limit = number_limit(original)
+  var oversized = Set<Argument>()
+  for piece in stand_in.pieces {
+    if piece is :placeholder(found) and largest_number(found) > limit {
+      oversized.add(found.argument)
+    }
+  }
+
+  prove has_no_number_above(limit, original.pieces)
+  prove oversized.is_empty() == has_no_number_above(limit, stand_in.pieces)
+  oversized.map(argument => Mismatch.too_large(argument, limit))
+}
+
+// Returns the largest width or precision that a stand-in for this string may write.
+fn number_limit(original: Format) -> Number {
+  claim every most: Int {
+    (result <= most) == (most >= 1000 and has_no_number_above(most, original.pieces))
+  }
+
+  var limit: Number = modest_number
+  for piece in original.pieces {
+    if piece is :placeholder(found) { limit = max(limit, largest_number(found)) }
+  }
+
+  limit
+}
+
+fn largest_number(found: Placeholder) -> Number {
+  width = if found.width is some(:fixed(number)) { number } else { 0 }
+  precision = if found.precision is some(:fixed(number)) { number } else { 0 }
+  max(width, precision)
+}
+
 spec fn takes_known_amounts(stand_in: Format, original: Format) -> Bool {
   every argument: Argument {
     if is_amount(argument, stand_in.pieces) { is_amount(argument, original.pieces) }
@@ -56,6 +96,14 @@ proof fn brace_rule_is_stricter(stand_in: Format, original: Format) {
   prove every piece in stand_in.pieces {
     if piece is :placeholder(found) and found.width is some(:from_argument(argument)) {
       nests(stand_in, NestedAmount { argument, sign_of: signed_by_width(found) })
+    }
+  }
+}
+
+spec fn writes_no_huge_number(stand_in: Format, original: Format) -> Bool {
+  every most: Int {
+    if most >= 1000 and has_no_number_above(most, original.pieces) {
+      has_no_number_above(most, stand_in.pieces)
     }
   }
 }

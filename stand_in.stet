@@ -12,6 +12,8 @@ pub type Mismatch =
   // The stand-in takes a width or a precision from it, and the original doesn't. Brace style has
   // `may_be_negative` instead.
   | not_an_amount(Argument)
+  // The stand-in prints it with a width or a precision that's written above this limit.
+  | too_large(Argument, Number)
   | may_overread(Argument)  // A text that the original only reads as far as a precision.
   | unwritten(Argument)     // The original writes a count to it with %n, and the stand-in doesn't.
   // The original has a %m and the stand-in doesn't, though the caller forbids that.
@@ -34,6 +36,7 @@ Mismatch is Shown {
         "it takes a width or a precision from {argument}, which the original lets be negative"
       :not_an_amount(argument) =>
         "it takes a width or a precision from {argument}, which the original doesn't"
+      :too_large(argument, limit) => "it gives {argument} a width or a precision above {limit}"
       :may_overread(argument) =>
         "it may read past the end of {argument}, where the original stops at a precision"
       :unwritten(argument) => "it doesn't write a count to {argument}, as the original does"
@@ -153,6 +156,7 @@ pub fn Format.mismatches_with(
     + new_gaps(self, original)
     + new_amounts(self, original)
     + values_as_amounts(self, original)
+    + huge_numbers(self, original)
     + overreads(self, original)
     + unwritten_counts(self, original)
     + new_system_error(self, original)
@@ -304,6 +308,7 @@ spec fn is_stand_in(stand_in: Format, original: Format, must_use_all: Bool) -> B
     and adds_no_gap(stand_in, original)
     and adds_no_amount(stand_in, original)
     and takes_known_amounts(stand_in, original)
+    and writes_no_huge_number(stand_in, original)
     and reads_no_further(stand_in, original)
     and writes_all_counts(stand_in, original)
     and leaves_none_over(stand_in, original)
