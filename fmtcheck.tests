@@ -428,6 +428,42 @@ test "a %m never changes the position or the type of an argument" (picks: List<u
   }
 }
 
+// Returns the translation, or else what its refusal quotes, and where.
+fn translation(source: Str, style: Style, target: Style) -> Text {
+  format = parse(source, style)
+  translated = in_style(format, target, assume_text: false, assume_integers: false) catch error {
+    return "refused for {error.placeholder} at {error.offset}"
+  }
+
+  translated.source
+}
+
+// `printf` stops at a NUL, and Python prints it.
+test translation {
+  "\{:s}\0", :brace, :percent   => "refused for \0 at 4"
+  "\{:s}\0", :brace, :operator  => "%s\0"
+  "é\0b\0", :operator, :percent => "refused for \0 at 2"
+  "é\0b\0", :operator, :brace   => "é\0b\0"
+  "%s\0z", :percent, :brace     => "refused for \0 at 2"
+  "%s\0z", :percent, :operator  => "refused for \0 at 2"
+  "%s\0z", :percent, :percent   => "%s\0z"
+  "%%%s%%\0", :percent, :brace  => "refused for \0 at 6"
+  "\{a}\0b", :brace, :percent   => "%(a)s\0b"
+  "%(a)s\0b", :percent, :brace  => "\{a}\0b"
+}
+
+test "a string with a NUL and another fault is refused for the other" {
+  expect translation("a\0\{:d}", :brace, :percent) == `refused for {:d} at 2`
+  expect translation("%p\0", :percent, each(Style.brace, Style.operator)) == "refused for %p at 0"
+  expect translation("%m\0", :percent, each(Style.brace, Style.operator)) == "refused for %m at 0"
+  expect translation("%2$s%1$s\0", :percent, :operator) == "refused for %2$s at 0"
+}
+
+test "a NUL that's a placeholder's fill isn't literal text" {
+  expect translation("\{:\0<s}!", :brace, :percent) == "%s!"
+  expect translation("\{:\0<s}!\0", :brace, :percent) == "refused for \0 at 7"
+}
+
 // Returns each literal, and the arguments that each placeholder reads for its value, width and
 // precision.
 fn outline(format: Format) -> List<Text> {
