@@ -10,6 +10,7 @@ part of fmtcheck
 pub fn Format.to_brace(self, assume_integers: Bool = false) -> Format fails TranslationError {
   claim terminates
   claim if succeeds { result.style == :brace and not has_system_error(@pieces) }
+  claim if succeeds and @style == :percent { not is_cut_short_in_percent_style(self) }
   claim if fails error {
     if has_system_error(@pieces) {
       names_system_error(error, @pieces)
@@ -37,6 +38,7 @@ pub fn Format.to_percent(self, assume_text: Bool = false, assume_integers: Bool 
     fails TranslationError {
   claim terminates
   claim if succeeds { result.style == :percent }
+  claim if succeeds and @style != :percent { not is_cut_short_in_percent_style(self) }
   claim if fails error { names_a_fault(error, self) }
 
   if @style == :percent { return self }
@@ -74,6 +76,7 @@ pub fn Format.to_operator(self, assume_text: Bool = false) -> Format fails Trans
   claim terminates
   claim if succeeds { result.style == :operator and is_in_order(@pieces) }
   claim if succeeds { not has_system_error(@pieces) }
+  claim if succeeds and @style == :percent { not is_cut_short_in_percent_style(self) }
   claim if fails error {
     if has_system_error(@pieces) {
       names_system_error(error, @pieces)
@@ -140,6 +143,12 @@ fn rewrite(format: Format, style: Style, write: fn(Placeholder) -> Text fails Fe
   }
 
   parse(source, style) catch _ { panic("a translation is always a valid string") }
+}
+
+// Percent style without names goes to `printf`, which doesn't print a NUL or what follows it.
+spec fn is_cut_short_in_percent_style(format: Format) -> Bool {
+  (every argument, _ in format.arguments { argument is not :name(_) })
+    and any piece in format.pieces { piece is :literal(text) and text.bytes.has(0) }
 }
 
 // Whether the error points to a placeholder that really has the feature that it's refused for.

@@ -86,9 +86,12 @@ def brace_placeholder(arguments):
     return "{%s%s:%s}" % (reference, coercion, options)
 
 
+def escape(text, style):
+    return text.replace("{", "{{").replace("}", "}}") if style == "brace" else text.replace("%", "%%")
+
+
 def literal(style):
-    text = "".join(rng.choices(LITERALS, k=2))
-    return text.replace("%", "%%") if style == "percent" else text.replace("{", "{{").replace("}", "}}")
+    return escape("".join(rng.choices(LITERALS, k=2)), style)
 
 
 def sample(style):

@@ -7,7 +7,7 @@ import os
 import subprocess
 
 from harness import BRACE_OPTIONS, combinations, folder, positional_kinds, reports, run, snprintf
-from samples import NAMES, sample
+from samples import NAMES, escape, sample
 
 INTEGERS = [0, 7, 255, 123456789, -1, -40000]
 FLOATS = [0.0, -0.0, 0.5, 2.5, -1234.5678, 1e-7, 1e21]
@@ -259,6 +259,32 @@ def check_whole_with_operator():
     return count
 
 
+# Whatever is in the literal text, a translation prints just what its original did.
+
+def printed_with_text(style, source):
+    """Each of the string's placeholders reads text, and it has at most one."""
+    if style == "brace":
+        return source.format("text", a="text")
+    if "%(a)" in source:
+        return source % {"a": "text"}
+    values = ("text",) * source.replace("%%", "").count("%")
+    return source % values if style == "operator" else snprintf(source, values, ["text"])
+
+
+def check_literal_text():
+    characters = [chr(code) for code in range(128) if chr(code) not in "\r\n"] + ["é", "\U0010ffff"]
+    texts = characters + combinations(*[["", "\0", "z", "%", "{"]] * 3)
+    count = 0
+    for style, to in itertools.permutations(["percent", "brace", "operator"], 2):
+        escaped = [escape(text, style) for text in dict.fromkeys(texts)]
+        placeholders = ["", "{:s}", "{a}"] if style == "brace" else ["", "%s", "%(a)s"]
+        sources = combinations(escaped, placeholders) + combinations(placeholders[1:], escaped)
+        for source, translation in translations(style, sources, to):
+            assert printed_with_text(to, translation) == printed_with_text(style, source), (style, source, to)
+            count += 1
+    return count
+
+
 # Nothing is grouped in the C locale, so "%'d" is also run in some that group by threes and by twos.
 
 def check_grouping():
@@ -286,5 +312,6 @@ run(
     (check_printf_to_operator, 10_000),
     (check_operator_to_printf, 12_000),
     (check_whole_with_operator, 40_000),
+    (check_literal_text, 5000),
     (check_grouping, 180),
 )
