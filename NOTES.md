@@ -18,16 +18,19 @@
 4. If I'm told that one string can stand in for another, every call that suited the original suits
    the stand-in.
 5. A translation prints what the original printed, from the same arguments. Otherwise it's refused,
-   and I'm told which placeholder is at fault.
+   and I'm told which placeholder, or which NUL in the literal text, is at fault.
 6. No text is lost: the pieces cover the whole string, in order.
 7. No string, however malformed or long, crashes or hangs my program.
 8. If I'm told that a string in operator style can stand in for another, the operator finds no
    argument missing, left over or of the wrong type.
 9. A translation to or from operator style prints the same text from the same arguments in the same
-   order, or it's refused and names a placeholder of the string that I gave, at its offset there.
+   order, or it's refused and names a placeholder or a NUL of the string that I gave, at its offset
+   there.
 10. A `%m` never changes the position or the type of an argument.
 11. A safe stand-in never prints an object of which the original reads only members.
 12. A safe stand-in never takes a width or a precision from a value that the original only prints.
+13. A translation prints all the literal text that the original printed, and no more, or it's
+    refused.
 
 ## Other rules
 - A width, a precision or a position can be at most 2,147,483,647, which is C's limit. The digits
@@ -59,7 +62,9 @@
   for more, a character's code.
 - `%d` can't stand in for `{:d}`, nor `%f` for `{:f}`, since nothing says which C type is passed.
 - A `printf` placeholder or a `%m` that comes after a NUL is an error, and a brace-style placeholder
-  isn't translated to one, since `printf` stops there. Otherwise a NUL is ordinary text.
+  isn't translated to one, since `printf` stops there. A NUL in the literal text parses.
+- A NUL that's a fill, in a brace-style placeholder with no width, isn't literal text. So it's
+  neither refused nor quoted for itself, though a placeholder after it isn't translated for `printf`.
 - `%(n)d` takes a finite float too, and `%(n)c` a text of one character, as Python lets them. So
   `%(n)x` and `{n:d}` can't stand in for `%(n)d`.
 - `%n` parses, with a type of its own, so it can only stand in for another `%n`. A stand-in may

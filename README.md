@@ -44,7 +44,7 @@ demo/main.stet is a longer example, which checks a catalog of messages.
 | `format.arguments` | A Map from each `Argument` to its `Type` (types.stet). Positions count from 0 in every style |
 | `format.position_count()`, `format.first_gap()` | How many positional arguments to pass, and the first that's skipped |
 | `format.can_stand_in_for(original)`, `format.mismatches_with(original)` | Whether it's safe in the original's place, and why not. With `must_use_all: true`, it can't leave an argument out, or have no `%m` where the original has one |
-| `format.to_brace()`, `format.to_percent()`, `format.to_operator()` | An equivalent `Format`, or a `TranslationError` with the placeholder and the `Feature` that would be lost (errors.stet) |
+| `format.to_brace()`, `format.to_percent()`, `format.to_operator()` | An equivalent `Format`, or a `TranslationError` with the placeholder or NUL, and the `Feature` that would be lost (errors.stet) |
 
 **Types** are sets of values. `{:.1f}` takes any number and `{:d}` only an integer, so the first can stand in for the second, and an argument that both read is an integer. In `printf` the size counts too, so `%d` and `%ld` are incompatible.
 
@@ -72,7 +72,9 @@ Safe means that it doesn't raise, or read an argument as the wrong type. It may 
 - ASCII text where there's a width, a precision or a `%c`, since C counts bytes. That goes for the locale's separator in `%'12d` too
 - widths and precisions that aren't negative, if they come from arguments
 
-The translation's `arguments` has the C types to pass. It doesn't cover a Python object that pads or prints in a way of its own, as `True` does in `{a:>5}`, or the literal text after a NUL, where `printf` stops.
+The translation's `arguments` has the C types to pass. It doesn't cover a Python object that pads or prints in a way of its own, as `True` does in `{a:>5}`.
+
+`printf` stops at a NUL, and Python prints it. So a translation to or from percent style without names is refused if the literal text has a NUL. Unless a placeholder or a `%m` is at fault too, the error's feature is `nul`, and it quotes the first such NUL in place of a placeholder, at its offset.
 
 Neither brace nor operator style has `%m`, so a string with one is refused for that `conversion`, at its first `%m`.
 
@@ -104,15 +106,16 @@ Of a stand-in, when each string goes to the formatter of its own style:
 
 Of refusals and bad input:
 - **Only a string whose positions are in order is translated to operator style.** One that's out of order is refused for `order`, at the first placeholder that breaks it, unless it has a `%m`. One that's in order is never refused for that.
-- **An error points into the string that was given.** A `ParseError` quotes the text at its offset. A `TranslationError` names a placeholder or a `%m`, which has the flag, conversion or other feature that it's refused for.
+- **A string without names that has a NUL in its literal text is never translated to or from percent style.**
+- **An error points into the string that was given.** A `ParseError` quotes the text at its offset. A `TranslationError` names a placeholder or a `%m`, which has the flag, conversion or other feature that it's refused for. Or it points to a NUL, and then the translation is to or from percent style, and the string has no names and has a NUL in its literal text.
 - **Parsing, comparing and translating always end,** and no index or sum in them goes out of range, apart from the count of placeholders, which is checked as it runs. They also have a few explicit panics, for cases that would be bugs in the package. That no string reaches one is only tested. One of them checks, on every call, that a translation parses.
 
 ## What's only tested
 The scripts in test/ need Python 3.11, gcc, and glibc with its locale sources. They fail without them.
 - **Reading a placeholder:** where it ends, its options, the values of its numbers, and that a valid string is accepted. Some 220,000 brace strings are compared with what Python accepts, 4,800 percent strings with glibc's parser, 8,000 that have names and 129,000 in operator style with the values that Python takes, and every length modifier on every letter with the C type that gcc asks for (test/references.py). That a percent or operator string with both names and positions is refused is proved only of the code that numbers arguments.
 - **Reading `%m`:** that the bare form is accepted and no other, by examples. That taking each `%m` out of a string changes none of its positions, types or refusals is tested on generated strings without names or NULs.
-- **That a translation prints the same.** Some 69,000 of one placeholder, and 78,000 of several, are run through `snprintf` and Python beside their originals. `%'d` is also run in three locales that group digits (test/translations.py).
+- **That a translation prints the same.** Some 69,000 of one placeholder, and 78,000 of several, are run through `snprintf` and Python beside their originals. So are 5,700 whose literal text has a NUL or another odd character. `%'d` is also run in three locales that group digits (test/translations.py).
 - **That a translation keeps the literals and the arguments, and asks for the types listed above,** on generated strings and on pairs of placeholders. So is the rule that whatever could go by way of brace style is translated between the other two.
 - **That a stand-in really runs.** Some 135,000 accepted pairs are run through Python or `snprintf`, with calls that suit the original (test/stand_ins.py). The strings have up to two placeholders, and no `%p` or `%n`, and every text has a NUL at its end.
-- **That an error blames the right placeholder** where several have the same flag. Faults are planted among harmless placeholders for a translation. Which features are refused, a `ParseError`'s choice of placeholder, and the contents of a `Mismatch` are checked by examples. That an error's words name no style which has no part in it is tested on generated strings too.
+- **That an error blames the right placeholder** where several have the same flag. Faults are planted among harmless placeholders for a translation. That a refusal quotes the first NUL of the literal text is tested on generated strings. Which features are refused, a `ParseError`'s choice of placeholder, and the contents of a `Mismatch` are checked by examples. That an error's words name no style which has no part in it is tested on generated strings too.
 - **Size.** Strings of 500,000 placeholders are parsed, compared and translated, in about a second each (test/large.py).

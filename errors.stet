@@ -57,6 +57,7 @@ Problem is Shown {
 }
 
 // `placeholder` is the text of the one that can't be translated, and `offset` is where it starts.
+// If the fault is a NUL in the literal text, they're that NUL and its offset.
 pub data TranslationError { placeholder: Text, offset: Size, feature: Feature }
 
 // What would be lost.
@@ -81,6 +82,7 @@ pub type Feature =
   | gap
   | order
   | after_nul
+  | nul
 
 TranslationError is Shown {
   fn text(self) -> Text {
@@ -114,6 +116,7 @@ Feature is Shown {
       :gap => "printf can't step over an earlier argument that's never read"
       :order => "operator style has to read each position once, in order"
       :after_nul => "it comes after a NUL, where printf stops"
+      :nul => "printf stops at a NUL, but the other style prints it and what follows"
     }
   }
 }

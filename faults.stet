@@ -43,5 +43,6 @@ pub spec fn has_feature(
     }
     :order => false  // That depends on the placeholders before it, so order.stet has its own claim.
     :after_nul => any at, byte in source { byte == 0 and at < placeholder.offset }
+    :nul => false  // That's a fault of the literal text.
   }
 }

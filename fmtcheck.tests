@@ -452,6 +452,13 @@ test translation {
   "%(a)s\0b", :percent, :brace  => "\{a}\0b"
 }
 
+test "a refusal says why a NUL can't be translated" {
+  error = TranslationError { placeholder: "\0", offset: 4, feature: :nul }
+  expect parse("\{:s}\0", :brace).to_percent() fails error
+  expect "{error.feature}"
+    == "printf stops at a NUL, but the other style prints it and what follows"
+}
+
 test "a string with a NUL and another fault is refused for the other" {
   expect translation("a\0\{:d}", :brace, :percent) == `refused for {:d} at 2`
   expect translation("%p\0", :percent, each(Style.brace, Style.operator)) == "refused for %p at 0"
@@ -527,6 +534,28 @@ fn first_refused_alone(format: Format, assume_integers: Bool) -> TranslationErro
   none
 }
 
+// Returns the refusal for the first NUL outside any placeholder, unless the string has names.
+fn nul_refusal(format: Format) -> TranslationError? {
+  if format.arguments.any((argument, _) => argument is :name(_)) { return none }
+  placeholders = format.placeholders()
+  for offset, byte in format.source.bytes {
+    if byte == 0 and not placeholders.any(each => 0 <= offset - each.offset < each.source.size) {
+      return TranslationError { placeholder: "\0", offset, feature: :nul }
+    }
+  }
+
+  none
+}
+
+fn check_blame(error: TranslationError, format: Format, target: Style) {
+  if error.feature == :nul {
+    expect (format.style == :percent or target == :percent) and error == nul_refusal(format)
+  } else {
+    expect format.placeholders()
+      .any(each => each.source == error.placeholder and each.offset == error.offset)
+  }
+}
+
 fn in_style(format: Format, style: Style, assume_text: Bool, assume_integers: Bool) -> Format {
   match style {
     :percent => format.to_percent(assume_text, assume_integers)
@@ -543,8 +572,7 @@ fn check_operator_translation(
   assume_integers: Bool,
 ) {
   translated = in_style(format, style, assume_text, assume_integers) catch error {
-    expect format.placeholders()
-      .any(each => each.source == error.placeholder and each.offset == error.offset)
+    check_blame(error, format, style)
 
     // Nothing is refused that could have gone by way of brace style.
     in_brace = format.to_brace(assume_integers) catch _ { return }
@@ -587,9 +615,11 @@ fn check_translation(source: Str, style: Style, assumes: Bool) {
   } else {
     format.to_percent(assumes)
   }) catch error {
-    expect format.placeholders()
-      .any(each => each.source == error.placeholder and each.offset == error.offset)
-    if style == :percent { expect error == first_refused_alone(format, assumes) }
+    check_blame(error, format, if style == :percent { :brace } else { :percent })
+    if style == :percent {
+      expect error == (first_refused_alone(format, assumes) else nul_refusal(format))
+    }
+
     return
   }
 
@@ -597,7 +627,7 @@ fn check_translation(source: Str, style: Style, assumes: Bool) {
   check_types(translated, format, assumes)
 }
 
-test "a translation keeps the text and the arguments, or names a placeholder" (
+test "a translation keeps the text and the arguments, or names a placeholder or a NUL" (
   picks: List<u8>,
   style: Style,
   assumes: Bool,

@@ -36,18 +36,19 @@ test refused_for_operator {
 }
 
 test to_percent {
-  "%s: %d"              => "%s: %d"
-  "%*.*Lf %ld %hu"      => "%*.*f %d %d"
-  "%05s %#d %+.2c %%\0" => "%5s %d %c %%\0"
+  "%s: %d"            => "%s: %d"
+  "%*.*Lf %ld %hu"    => "%*.*f %d %d"
+  "%05s %#d %+.2c %%" => "%5s %d %c %%"
 }
 
 test refused_for_percent {
-  "%a"     => :coercion
-  "%+x"    => :sign
-  "%#o"    => :alternate_form
-  "%08.3d" => :precision
-  "%.*c"   => :precision
-  "\0%f"   => :after_nul
+  "%a"        => :coercion
+  "%+x"       => :sign
+  "%#o"       => :alternate_form
+  "%08.3d"    => :precision
+  "%.*c"      => :precision
+  "\0%f"      => :after_nul
+  "%05s %%\0" => :nul
 }
 
 test "a string with names stays as it is, with no assumption" {

@@ -15,7 +15,7 @@ pub fn Format.to_brace(self, assume_integers: Bool = false) -> Format fails Tran
     if has_system_error(@pieces) {
       names_system_error(error, @pieces)
     } else {
-      names_a_fault(error, self)
+      names_a_fault(error, self) or (@style == :percent and names_a_nul(error, self))
     }
   }
 
@@ -39,7 +39,7 @@ pub fn Format.to_percent(self, assume_text: Bool = false, assume_integers: Bool 
   claim terminates
   claim if succeeds { result.style == :percent }
   claim if succeeds and @style != :percent { not is_cut_short_in_percent_style(self) }
-  claim if fails error { names_a_fault(error, self) }
+  claim if fails error { names_a_fault(error, self) or names_a_nul(error, self) }
 
   if @style == :percent { return self }
   is_named = has_names(@arguments)
@@ -81,7 +81,7 @@ pub fn Format.to_operator(self, assume_text: Bool = false) -> Format fails Trans
     if has_system_error(@pieces) {
       names_system_error(error, @pieces)
     } else if is_in_order(@pieces) {
-      names_a_fault(error, self)
+      names_a_fault(error, self) or (@style == :percent and names_a_nul(error, self))
     } else {
       error.feature == :order and names_first_break(error, @pieces)
     }
@@ -142,7 +142,28 @@ fn rewrite(format: Format, style: Style, write: fn(Placeholder) -> Text fails Fe
     }
   }
 
+  // This comes last, so that a placeholder with a fault is blamed first.
+  if style == :percent or format.style == :percent { refuse_literal_nul(format) }
   parse(source, style) catch _ { panic("a translation is always a valid string") }
+}
+
+// `printf` stops at a NUL and Python prints it, so they'd print different text. A string with names
+// is for Python in every style.
+fn refuse_literal_nul(format: Format) fails TranslationError {
+  claim fails == is_cut_short_in_percent_style(format)
+  claim if fails error { names_a_nul(error, format) }
+
+  if has_names(format.arguments) { return }
+
+  // The search starts after the last placeholder, since that may have a NUL as its fill.
+  var start = 0
+  for piece in format.pieces {
+    if piece is :placeholder(found) { start = found.offset + found.source.size }
+    if piece is :literal(text) and text.has(0) {
+      distance = format.source.bytes[start..].find(0) else panic("a literal is in the source")
+      fail TranslationError { placeholder: "\0", offset: start + distance, feature: :nul }
+    }
+  }
 }
 
 // Percent style without names goes to `printf`, which doesn't print a NUL or what follows it.
@@ -159,6 +180,14 @@ spec fn names_a_fault(error: TranslationError, format: Format) -> Bool {
       and found.offset == error.offset
       and has_feature(found, error.feature, format.source, format.arguments)
   }
+}
+
+// Whether the error points to a NUL, in a string that `printf` wouldn't print all of.
+spec fn names_a_nul(error: TranslationError, format: Format) -> Bool {
+  error.placeholder == "\0"
+    and error.feature == :nul
+    and format.source.get(error.offset) == 0
+    and is_cut_short_in_percent_style(format)
 }
 
 // Whether the error points to the first "%m".

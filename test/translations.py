@@ -312,6 +312,6 @@ run(
     (check_printf_to_operator, 10_000),
     (check_operator_to_printf, 12_000),
     (check_whole_with_operator, 40_000),
-    (check_literal_text, 5000),
+    (check_literal_text, 5700),
     (check_grouping, 180),
 )
