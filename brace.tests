@@ -106,6 +106,25 @@ test problem {
   `{0:s} {1:{0}}` => :incompatible_types(:position(0), :text, integer)
 }
 
+test "a nested placeholder may have the options d, or an empty colon" {
+  expect problem(`{0:{1:d}}`) is none
+  expect types(`{:.{:d}f}`) == [(:position(1), integer), (:position(0), :number)]
+  expect parse(`{:.{:d}f}`, :brace).to_percent().source == "%1$.*2$f"
+  expect parse(`{0:>{1:}s}`, :brace).to_percent().source == "%1$*2$s"
+
+  (with_options, plain) = (parse(`{0:{1:d}d}`, :brace), parse(`{0:{1}d}`, :brace))
+  expect with_options.can_stand_in_for(plain) and plain.can_stand_in_for(with_options)
+}
+
+test "a nested placeholder can't have other options, or a coercion" {
+  source = each(`{0:{1:x}}`, `{0:{1:3d}}`, `{0:{1!s}}`, `{0:{1:dd}}`, `{0:{1!s:}}`, `{0:{1:d}>8}`)
+  expect parse(source, :brace) fails ParseError {
+    placeholder: source,
+    offset: 0,
+    problem: :misplaced_nesting,
+  }
+}
+
 test "a name or a key that Python can't read is refused" {
   source = each(`{99999999999999999999x}`, `{a[99999999999999999999]}`, `{0:{a[}]}}`, `{0:{a[{]}}`)
   expect problem(source) is not none
