@@ -142,6 +142,28 @@ def check_brace_fields():
     return len(sources)
 
 
+# A nested placeholder with "d" or nothing after its colon means the same as a bare one, wherever it
+# is. Any other options are refused there, and so is a coercion.
+
+def check_nested_options():
+    shapes = combinations(
+        ["{:", "{0:", "{a!r:"], ["", ">", "*<", "+0"], ["", "9", "{@}", "{1@}", "{w.x[0]@}"], ["", ","],
+        ["", ".3", ".{@}", ".{2@}", ".{p@}"], ["", *"dfs"], "}",
+    )
+    bare = list(reports("brace", [shape.replace("@", "") for shape in shapes]))
+    for options in [":", ":d"]:
+        sources = [shape.replace("@", options) for shape in shapes]
+        for (plain, expected), (source, report) in zip(bare, reports("brace", sources)):
+            assert report == expected, source
+            assert is_valid_in_python(source) == is_valid_in_python(plain), source
+
+    others = combinations(":", [each for each in BRACE_OPTIONS if each not in ("", "d")])
+    refused = combinations(["{0:{1", "{0:.{1"], others[::7] + combinations("!", "sra", ["", ":", ":d"]), ["}f}"])
+    for source, report in reports("brace", refused):
+        assert "nested placeholder" in report["problem"], source
+    return 2 * len(shapes) + len(refused)
+
+
 # printf's arguments are the ones that glibc's own parser finds.
 
 LONG_DOUBLE, LONG, POINTER_TO = 1 << 8, 1 << 9, 1 << 11
@@ -223,6 +245,7 @@ run(
     (check_operator_syntax, 59_000),
     (check_brace_syntax, 120_000),
     (check_brace_fields, 9000),
+    (check_nested_options, 28_000),
     (check_printf_types, 4800),
     (check_c_types, 780),
 )
