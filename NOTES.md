@@ -79,6 +79,8 @@
   read the members that its original does. A key of digits is a number, so `{a[01]}` is `{a[1]}`.
 - A nested placeholder is a whole width or a whole precision. Any other, as in `{:{fill}>8}`, is an
   error. So are options that only an object's own `__format__` knows, as in `{:%Y-%m}`.
+- A nested placeholder whose own options are `d` or empty, as in `{0:{1:d}}` and `{0:{1:}}`, means
+  the same as one with none. Other options, and coercions, are errors there.
 - A translation between percent and brace style, or from operator to brace style, keeps automatic
   numbering, unless a width or a precision comes from an argument.
 - `%'d` becomes `{:n}`. That isn't translated back, since it also takes floats.

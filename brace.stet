@@ -285,6 +285,9 @@ fn read_amount(edit scanner: Scanner, edit numbering: Numbering) -> Amount? {
 
   if scanner.eat(`{`) {
     argument = read_argument(edit scanner, edit numbering)
+
+    // "{1:}" and "{1:d}" write an integer just as "{1}" does.
+    if scanner.eat(":") { _ = scanner.eat("d") }
     last = scanner.next() else fail Problem.unfinished
     if last != '}' { fail Problem.misplaced_nesting }
     return :from_argument(argument)
