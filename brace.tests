@@ -147,6 +147,19 @@ test "the digits of every script make numbers, and other numerals make names" {
   expect only(`{²}`).argument == :name("²")
 }
 
+test "a digit that's newer than Python 3.11 isn't a digit" {
+  kawi_zero = "\{\u{11F50}}"
+  expect types(kawi_zero) == [(:name("\u{11F50}"), :anything)]
+  expect not parse(kawi_zero, :brace).can_stand_in_for(parse(`{0}`, :brace))
+  expect parse("\{:\u{11F55}}", :brace) fails ParseError { offset: 0, .. }
+}
+
+test "a digit that Python 3.11 knows reads a position" {
+  arabic_zero = "\{\u{660}}"
+  expect types(arabic_zero) == [(:position(0), :anything)]
+  expect parse(arabic_zero, :brace).can_stand_in_for(parse(`{0}`, :brace))
+}
+
 test "an index is the same member however it's spelled" {
   expect problem(`{0[1]:d} {0[01]:s}`)
     == :incompatible_types(:member(:position(0), "[1]"), integer, :text)
