@@ -8,6 +8,8 @@ import random
 import re
 import string
 import subprocess
+import sys
+import unicodedata
 
 from harness import BRACE_OPTIONS, combinations, libc, reports, run
 
@@ -142,6 +144,33 @@ def check_brace_fields():
     return len(sources)
 
 
+# Wherever a number can be, a character is read as the digit that Python takes it for, or else as a
+# letter is. That includes those which Python doesn't know, since a later Unicode may have them.
+
+def plain_twin(char):
+    try:
+        return ("{%s}" % char).format(*range(10))
+    except KeyError:
+        return "é"
+
+
+def check_digits():
+    assert sys.version_info[:2] == (3, 11), "each version of Python has its own digits"
+    chars = [char for char in map(chr, range(0x20000)) if unicodedata.category(char) in ("Nd", "Nl", "No", "Cn")]
+    twins = list(map(plain_twin, chars))
+    shapes = ["{@}", "{a[0@]}", "{a:{@}}", "{:1@s}", "{:.@s}", "{" + "9" * 18 + "@@x}"]
+    for shape in shapes:
+        of_twin = dict(reports("brace", [shape.replace("@", twin) for twin in "0123456789é"]))
+        for char, twin, (source, report) in zip(chars, twins, reports("brace", [shape.replace("@", char) for char in chars])):
+            assert str(report).replace(repr(char)[1:-1], twin) == str(of_twin[shape.replace("@", twin)]), ascii(source)
+            assert is_valid_in_python(source) == (not report.get("problem")), ascii(source)
+
+    # So a name is translated unless brace style would read it as a position.
+    for twin, (source, report) in zip(twins, reports("percent", [f"%({char})s" for char in chars])):
+        assert bool(report.get("translation")) == (twin == "é"), ascii(source)
+    return len(chars) * (len(shapes) + 1)
+
+
 # A nested placeholder with "d" or nothing after its colon means the same as a bare one, wherever it
 # is. Any other options are refused there, and so is a coercion.
 
@@ -245,6 +274,7 @@ run(
     (check_operator_syntax, 59_000),
     (check_brace_syntax, 120_000),
     (check_brace_fields, 9000),
+    (check_digits, 300_000),
     (check_nested_options, 28_000),
     (check_printf_types, 4800),
     (check_c_types, 780),
