@@ -39,8 +39,8 @@
   leaves that undefined. A percent stand-in may keep a gap that its percent original has.
 - If a negative width would be read as a sign, as in `{0:{1}d}`, a stand-in can only use it in the
   same way, as the width of the same value.
-- A digit is one in Stet's version of Unicode. Python 3.11 doesn't know those added since Unicode
-  14, such as Kawi's, so it reads them as a name, or raises on them in a width.
+- In brace style a digit is one that Python 3.11 knows, from Unicode 14. One added since, such as
+  Kawi's, makes a name or a key of text, and is an error in a width or a precision.
 - Names can be mixed with positions in brace style, but not in percent or operator style.
 - Operator style reads every placeholder as percent style reads one with a name. It has no numbered
   positions, and a `*` takes an integer of any size.

@@ -112,7 +112,7 @@ Of refusals and bad input:
 
 ## What's only tested
 The scripts in test/ need Python 3.11, gcc, and glibc with its locale sources. They fail without them.
-- **Reading a placeholder:** where it ends, its options, the values of its numbers, and that a valid string is accepted. Some 220,000 brace strings are compared with what Python accepts, 4,800 percent strings with glibc's parser, 8,000 that have names and 129,000 in operator style with the values that Python takes, and every length modifier on every letter with the C type that gcc asks for (test/references.py). That a percent or operator string with both names and positions is refused is proved only of the code that numbers arguments.
+- **Reading a placeholder:** where it ends, its options, the values of its numbers, and that a valid string is accepted. Some 220,000 brace strings are compared with what Python accepts, 4,800 percent strings with glibc's parser, 8,000 that have names and 129,000 in operator style with the values that Python takes, and every length modifier on every letter with the C type that gcc asks for (test/references.py). That script also compares the digits of brace style with Python's, in each place where a number can be, and nested placeholders that have options with those that don't. That a percent or operator string with both names and positions is refused is proved only of the code that numbers arguments.
 - **Reading `%m`:** that the bare form is accepted and no other, by examples. That taking each `%m` out of a string changes none of its positions, types or refusals is tested on generated strings without names or NULs.
 - **That a translation prints the same.** Some 69,000 of one placeholder, and 78,000 of several, are run through `snprintf` and Python beside their originals. So are 5,700 whose literal text has a NUL or another odd character. `%'d` is also run in three locales that group digits (test/translations.py).
 - **That a translation keeps the literals and the arguments, and asks for the types listed above,** on generated strings and on pairs of placeholders. So is the rule that whatever could go by way of brace style is translated between the other two.

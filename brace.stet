@@ -3,7 +3,7 @@
 //     {[argument][!coercion][:[[fill]align][sign][z][#][0][width][grouping][.precision][conversion]]}
 
 import scan { Scanner }
-import unicode
+import ./digits { digit_value, is_digit }
 import ./errors { Problem }
 import ./formatters { has_right_type }
 import ./numbering { Numbering, Reference }
@@ -95,14 +95,14 @@ pub fn is_name(text: Str) -> Bool {
 fn overflows_python(text: Str) -> Bool {
   var number = 0
   for char in text.chars {
-    value = unicode.digit_value(char) else return false
+    value = digit_value(char) else return false
     number = number.checked_mul(10)?.checked_add(value) else return true
   }
 
   false
 }
 
-fn is_all_digits(text: Str) -> Bool { text.chars.all(unicode.is_digit) }
+fn is_all_digits(text: Str) -> Bool { text.chars.all(is_digit) }
 
 fn read_argument(edit scanner: Scanner, edit numbering: Numbering) -> Argument {
   proved require is_in_step(scanner)
@@ -159,7 +159,7 @@ fn read_path(edit scanner: Scanner) -> Text {
 fn plain_key(key: Str) -> Text {
   var digits = ""
   for char in key.chars {
-    value = unicode.digit_value(char) else return key
+    value = digit_value(char) else return key
     if value != 0 or not digits.is_empty() { digits.add("{value}") }
   }
 
@@ -293,7 +293,7 @@ fn read_amount(edit scanner: Scanner, edit numbering: Numbering) -> Amount? {
     return :from_argument(argument)
   }
 
-  written = scanner.eat_chars_while(unicode.is_digit)
+  written = scanner.eat_chars_while(is_digit)
   if written.is_empty() { none } else { :fixed(parse_number(written)) }
 }
 
@@ -301,7 +301,7 @@ fn read_amount(edit scanner: Scanner, edit numbering: Numbering) -> Amount? {
 fn parse_number(digits: Str) -> Number {
   var number: Number = 0
   for digit in digits.chars {
-    value = unicode.digit_value(digit) else panic("only digits are passed")
+    value = digit_value(digit) else panic("only digits are passed")
     number = Number.of(number * 10 + value) else fail Problem.number_too_large
   }
 

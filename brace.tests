@@ -1,3 +1,4 @@
+import unicode
 import ./errors { ParseError }
 import ./fmtcheck { parse }
 
@@ -138,12 +139,16 @@ test "an error quotes the whole placeholder" {
   }
 }
 
-test "the digits of every script make numbers, and other numerals make names" {
+test "the digits of Unicode 14 make numbers, and other numerals make names" {
+  var count = 0
   for code in 0..=0x10ffff {
     char = Char.of(u32(code)) else continue
-    if unicode.is_digit(char) { expect parse_number("{char}") < 10 }
+    if not is_digit(char) { continue }
+    expect unicode.digit_value(char) == parse_number("{char}")
+    count += 1
   }
 
+  expect count == 660
   expect only(`{²}`).argument == :name("²")
 }
 
