@@ -26,6 +26,9 @@ CASES = [
     ("brace", "".join("{n%d}" % n for n in numbers), COUNT, "".join(f"%(n{n})s" for n in numbers)),
     ("brace", "{:{}d}" * COUNT, 2 * COUNT, "".join(f"%{2 * n + 1}$*{2 * n + 2}$d" for n in numbers)),
     ("brace", "{a" + ".b[0]" * COUNT + "}", 2, None),
+    ("brace", "".join("{n%d.a}{n%d}" % (n, n // 2) for n in range(COUNT // 2)), COUNT, None),
+    ("brace", "{:.{:d}f}" * COUNT, 2 * COUNT, "".join(f"%{2 * n + 1}$.*{2 * n + 2}$f" for n in numbers)),
+    ("brace", "{:s}, " * COUNT + "\0", COUNT, None),
     ("brace", "{:" * COUNT, 0, None),
 ]
 
