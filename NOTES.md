@@ -1,13 +1,7 @@
 # Notes
 
 ## Open questions
-- **May `%m` go with names?** The ticket only puts it among positions, or alone. A string with names
-  is for Python's `%`, which raises on `%m`. So `%(file)s: %m` is still an error, for an unknown
-  conversion at the `%m`. And though translators may add a `%m`, rule 4 keeps them from adding one
-  where the original's call passes only names, as `failed: %m` would for `%(file)s failed`.
-- **Which is blamed, if a string with `%m` has another fault that stops its translation?** The
-  ticket says that the refusal names `%m`. So the first `%m` is blamed, even in `%p %m` and in
-  `%2$s %m %1$s`.
+None.
 
 ## Rules that always hold
 1. The type that I'm told to pass suits every placeholder that reads the argument, and a width or a
@@ -69,9 +63,12 @@
   `%(n)x` and `{n:d}` can't stand in for `%(n)d`.
 - `%n` parses, with a type of its own, so it can only stand in for another `%n`. A stand-in may
   move it, though that changes the count.
-- A flag that C leaves undefined, as in `%05s` or `%#d`, parses but isn't translated. A length that
-  it leaves undefined, as in `%hs`, is an error, and so is any extension but `%m`, such as `%b`.
+- A flag that C leaves undefined, as in `%05s` or `%#d`, parses but isn't translated, unless it's a
+  `0` that pads nothing, as in `%0s` and `%-05s`. A length that C leaves undefined, as in `%hs`, is
+  an error, and so is any extension but `%m`, such as `%b`.
 - `%m` has to be bare, so `%3$m` and `%-m` are errors. It's neither literal text nor an argument.
+- In a string with names, as in `%(file)s: %m`, a `%m` is an error for an unknown conversion.
+- The first `%m` is blamed for a refused translation even if there's another fault, as in `%p %m`.
 - A stand-in may move, repeat, add or drop `%m`. If it has to use every argument, and has no `%m`
   though its original has, that's one reason, however many the original has.
 - The words of an error name no style that has no part in it.
@@ -92,3 +89,11 @@
 - Reading a member says nothing of its owner's type, so `{0:d} {0[0]}` parses.
 - `{:.1f}` is translated to `printf`'s `%.1f`, unless the string shows that the argument is an
   integer, as `{0:d} {0:.1f}` does.
+- A nested placeholder that's all of the options, as in `{0:{1}}`, is a width, and takes an integer.
+- A stand-in goes to the formatter of its own style. So the percent-style `failed` and `failed: %m`
+  are safe for the operator-style `%s failed`.
+- Text isn't a pointer, so `%1$s at %1$p` is refused for incompatible types.
+- A `ParseError` may quote only the start of its placeholder, as `%0$` for `%0$d`. Errors quote
+  control characters as they are.
+- For a brace-style original, only a percent stand-in's first gap gets a reason.
+- `{0:d} {0:n}` isn't translated to percent style, though the string shows that it takes an integer.

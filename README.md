@@ -46,7 +46,7 @@ demo/main.stet is a longer example, which checks a catalog of messages.
 | `format.can_stand_in_for(original)`, `format.mismatches_with(original)` | Whether it's safe in the original's place, and why not. With `must_use_all: true`, it can't leave an argument out, or have no `%m` where the original has one |
 | `format.to_brace()`, `format.to_percent()`, `format.to_operator()` | An equivalent `Format`, or a `TranslationError` with the placeholder or NUL, and the `Feature` that would be lost (errors.stet) |
 
-**Types** are sets of values. `{:.1f}` takes any number and `{:d}` only an integer, so the first can stand in for the second, and an argument that both read is an integer. In `printf` the size counts too, so `%d` and `%ld` are incompatible.
+**Types** are sets of values. `{:.1f}` takes any number and `{:d}` only an integer, so the first can stand in for the second, and an argument that both read is an integer. In `printf` the size counts too, so `%d` and `%ld` are incompatible. Complex numbers aren't covered, in types, stand-ins or translations: `{z:.2f}` prints one, and `%(z).2f` raises on it.
 
 **A stand-in** may reorder, repeat and restyle arguments, and leave out any but one that `%n` writes to. It can't read one that the original doesn't, or ask more of one. In percent style it can't open a gap before one that it reads, as `%2$s` does for `%f %s`, or read further into a text than a percent-style original does, since `%.4s` and `%.*s` may be given a buffer with no NUL.
 
@@ -65,6 +65,8 @@ Safe means that it doesn't raise, or read an argument as the wrong type. It may 
 - an integer that's too large for Python to make a float of, or to write in decimal
 - a Python object that formats itself in a way of its own
 
+**A stand-in can change the count that `%n` writes,** as `%65d%n` does for `%d%n`. And `must_use_all` doesn't mean that each argument is shown: `%.0s` counts as using its argument, though it prints nothing.
+
 **A translation** prints the same text from the same arguments. `{}` takes any value and `printf`'s `%s` doesn't, so translating it needs `to_percent(assume_text: true)`. In the same way `%(n)d` takes a float and `%(n)c` a character, so those need `to_brace(assume_integers: true)`. C and Python also differ on some values whatever the string says, so between those two it holds for:
 - integers that fit the C type, and aren't negative for `%u`, `%o` and `%x`
 - finite floats, in a locale whose decimal point is ".". glibc's `%#g` also drops zeros that Python keeps, when it rounds up to an exponent, as for 999999.5
@@ -73,6 +75,8 @@ Safe means that it doesn't raise, or read an argument as the wrong type. It may 
 - widths and precisions that aren't negative, if they come from arguments
 
 The translation's `arguments` has the C types to pass. It doesn't cover a Python object that pads or prints in a way of its own, as `True` does in `{a:>5}`.
+
+**A translation to another style and back can lose C types and a buffer's precision,** so compare the result with the first string, by `can_stand_in_for`. `%lld` becomes `{:d}` and then `%d`. `%.4s` becomes `{:.4s}`, for which `{:s}` is safe, and that comes back as `%s`.
 
 `printf` stops at a NUL, and Python prints it. So a translation to or from percent style without names is refused if the literal text has a NUL. Unless a placeholder or a `%m` is at fault too, the error's feature is `nul`, and it quotes the first such NUL in place of a placeholder, at its offset.
 

@@ -1,4 +1,5 @@
 # Reviews
+The owner has settled all of the questions and differences below. README.md and NOTES.md say what holds today.
 
 ## 2027-01-07, at 9e44421
 **No bug found.** Some cases that could hurt a user are listed below for the owner to decide.

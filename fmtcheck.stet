@@ -51,7 +51,8 @@ pub type Format {
   pub readonly pieces: List<Piece>,
   pub readonly is_numbered: Bool,  // Whether positions are written out, as in "%1$s" and "{0}".
 
-  // The type of each argument that's read, in the order in which they're first read.
+  // The type of each argument that's read, in the order in which they're first read. A
+  // placeholder's width and precision count as coming before its value, in every style.
   pub readonly arguments: Map<Argument, Type>,
 }
   // The types are what the placeholders need, and each of those is what its formatter takes.
