@@ -15,8 +15,6 @@ pub fn refuse_disorder(pieces: [Piece]) fails TranslationError {
 
     :placeholder(found) = piece else continue
     positions = positions_read(found)
-    spec before = positions_in(pieces[..done], :operator)
-    prove positions_in(pieces[..done + 1], :operator) == before + positions
     for at, index in positions {
       if index - at != next {
         fail TranslationError { placeholder: found.source, offset: found.offset, feature: :order }

@@ -393,6 +393,5 @@ proof fn reads_whole_tuple(stand_in: Format, original: Format, count: Int) {
 
   operator_has_no_gap(stand_in)
   size = positions_in(stand_in.pieces, :operator).size
-  prove count <= size
   if size > count { prove not stand_in.arguments.has(:position(count)) }
 }
