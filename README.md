@@ -110,7 +110,7 @@ Of a stand-in, when each string goes to the formatter of its own style:
 
 Of refusals and bad input:
 - **Only a string whose positions are in order is translated to operator style.** One that's out of order is refused for `order`, at the first placeholder that breaks it, unless it has a `%m`. One that's in order is never refused for that.
-- **A string without names that has a NUL in its literal text is never translated to or from percent style.**
+- **A string without names that has a NUL in its literal text is never translated between percent style and another.**
 - **An error points into the string that was given.** A `ParseError` quotes the text at its offset. A `TranslationError` names a placeholder or a `%m`, which has the flag, conversion or other feature that it's refused for. Or it points to a NUL, and then the translation is to or from percent style, and the string has no names and has a NUL in its literal text.
 - **Parsing, comparing and translating always end,** and no index or sum in them goes out of range, apart from the count of placeholders, which is checked as it runs. They also have a few explicit panics, for cases that would be bugs in the package. That no string reaches one is only tested. One of them checks, on every call, that a translation parses.
 
