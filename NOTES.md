@@ -58,7 +58,8 @@ None.
 - A `printf` placeholder or a `%m` that comes after a NUL is an error, and a brace-style placeholder
   isn't translated to one, since `printf` stops there. A NUL in the literal text parses.
 - A NUL that's a fill, in a brace-style placeholder with no width, isn't literal text. So it's
-  neither refused nor quoted for itself, though a placeholder after it isn't translated for `printf`.
+  neither refused nor quoted for itself, though a placeholder after it isn't translated for
+  `printf`.
 - `%(n)d` takes a finite float too, and `%(n)c` a text of one character, as Python lets them. So
   `%(n)x` and `{n:d}` can't stand in for `%(n)d`.
 - `%n` parses, with a type of its own, so it can only stand in for another `%n`. A stand-in may

@@ -81,6 +81,13 @@ spec fn takes_known_amounts(stand_in: Format, original: Format) -> Bool {
   }
 }
 
+spec fn is_amount(argument: Argument, pieces: [Piece]) -> Bool {
+  any piece in pieces {
+    piece is :placeholder(found)
+      and (found.width == :from_argument(argument) or found.precision == :from_argument(argument))
+  }
+}
+
 proof fn brace_rule_is_stricter(stand_in: Format, original: Format) {
   claim if stand_in.style == :brace and adds_no_amount(stand_in, original) {
     takes_known_amounts(stand_in, original)

@@ -331,13 +331,6 @@ spec fn adds_no_gap(stand_in: Format, original: Format) -> Bool {
   }
 }
 
-spec fn is_amount(argument: Argument, pieces: [Piece]) -> Bool {
-  any piece in pieces {
-    piece is :placeholder(found)
-      and (found.width == :from_argument(argument) or found.precision == :from_argument(argument))
-  }
-}
-
 spec fn writes_all_counts(stand_in: Format, original: Format) -> Bool {
   every argument: Argument {
     if writes_to(original, argument) { writes_to(stand_in, argument) }
