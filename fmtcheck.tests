@@ -1,3 +1,5 @@
+import ./helpers { in_style }
+
 fn percent_mismatches(stand_in: Str, original: Str) -> List<Mismatch> {
   parse(stand_in, :percent).mismatches_with(parse(original, :percent))
 }
@@ -553,14 +555,6 @@ fn check_blame(error: TranslationError, format: Format, target: Style) {
   } else {
     expect format.placeholders()
       .any(each => each.source == error.placeholder and each.offset == error.offset)
-  }
-}
-
-fn in_style(format: Format, style: Style, assume_text: Bool, assume_integers: Bool) -> Format {
-  match style {
-    :percent => format.to_percent(assume_text, assume_integers)
-    :brace => format.to_brace(assume_integers)
-    :operator => format.to_operator(assume_text)
   }
 }
 

@@ -167,6 +167,7 @@ test percent_error {
   "%m %m %(a)s" => ("%m", 0, :unknown_conversion('m'))
   "%(a)m"       => ("%(a)m", 0, :unknown_conversion('m'))
   "%m\0%m"      => ("%m", 3, :after_nul)
+  "%(a)s\0%m"   => ("%m", 6, :after_nul)
 }
 
 fn operator_types(source: Str) -> List<Type> { parse(source, :operator).arguments.values() }

@@ -1,0 +1,35 @@
+// What the tests of several files share. Each helper is told the styles that it works in.
+
+import ./fmtcheck { Feature, Format, Mismatch, Style, TranslationError, parse }
+
+pub fn mismatches(
+  stand_in: Str,
+  style: Style,
+  original: Str,
+  original_style: Style,
+  must_use_all: Bool = false,
+) -> List<Mismatch> {
+  parse(stand_in, style).mismatches_with(parse(original, original_style), must_use_all)
+}
+
+pub fn in_style(format: Format, target: Style, assume_text: Bool, assume_integers: Bool) -> Format {
+  match target {
+    :percent => format.to_percent(assume_text, assume_integers)
+    :brace => format.to_brace(assume_integers)
+    :operator => format.to_operator(assume_text)
+  }
+}
+
+// `assumes` makes every assumption that the translation has.
+pub fn translated(source: Str, style: Style, target: Style, assumes: Bool = false) -> Text {
+  in_style(parse(source, style), target, assumes, assumes).source
+}
+
+// Returns the feature that a translation is refused for.
+pub fn refused(source: Str, style: Style, target: Style, assumes: Bool = false) -> Feature? {
+  _ = translated(source, style, target, assumes) catch TranslationError(error) {
+    return error.feature
+  }
+
+  none
+}
