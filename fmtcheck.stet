@@ -15,7 +15,7 @@ import ./formatters { are_all_reached, have_right_types, takes_negative_width }
 import ./order { is_in_order, names_first_break, refuse_disorder }
 import ./pieces { covers, escape, split }
 import ./printf
-import ./syntax
+import ./syntax { Formatter, formatter_for }
 import ./to_brace
 import ./to_percent
 import ./types
@@ -92,8 +92,10 @@ pub fn parse(source: Str, style: Style) -> Format fails ParseError {
   if style == :percent { refuse_placeholders_after_nul(pieces, source) }
   arguments = signature_of(pieces, style)
 
-  // A string with names is for Python, which raises on "%m".
-  if style == :percent and has_names(arguments) and first_system_error(pieces) is some(offset) {
+  // Only percent style reads a "%m", and Python raises on it.
+  if style == :percent
+      and formatter_for(style, has_names(arguments)) != :printf
+      and first_system_error(pieces) is some(offset) {
     fail ParseError { placeholder: "%m", offset, problem: :unknown_conversion('m') }
   }
 
@@ -101,11 +103,13 @@ pub fn parse(source: Str, style: Style) -> Format fails ParseError {
 }
 
 // `printf` stops at a NUL, so it would read fewer arguments than the string seems to, and might
-// meet a gap. A placeholder with a name is for Python, which reads on.
+// meet a gap. Python reads on.
 fn refuse_placeholders_after_nul(pieces: [Piece], source: Str) {
   nul = source.bytes.find(0) else return
   for piece in pieces {
-    if piece is :placeholder(found) and found.argument is not :name(_) and found.offset > nul {
+    if piece is :placeholder(found)
+        and formatter_for(:percent, has_names: found.argument is :name(_)) == :printf
+        and found.offset > nul {
       fail ParseError { placeholder: found.source, offset: found.offset, problem: :after_nul }
     }
 

@@ -10,7 +10,7 @@ import ./errors { Problem }
 import ./formatters { has_right_type }
 import ./numbering { Numbering, Reference, WrittenAmount }
 import ./scanning { has_moved_on, is_in_step, was_read }
-import ./syntax { Coercion, Conversion, Flags, Length, Number, Placeholder, Style }
+import ./syntax { Coercion, Conversion, Flags, Length, Number, Placeholder, Style, formatter_for }
 import ./types { IntegerSize, Type }
 import ./written { has_number_at }
 
@@ -63,7 +63,7 @@ pub fn read_placeholder(edit scanner: Scanner, edit numbering: Numbering) -> Pla
 
   length = read_length(edit scanner)
   letter = scanner.next() else fail Problem.unfinished
-  is_python = is_named or numbering.style == :operator
+  is_python = formatter_for(numbering.style, is_named) == :python_percent
   meaning = if is_python { python_meaning(letter, length) } else { printf_meaning(letter, length) }
 
   // The operator has no "'" and no "2$". They've been read so that the error can quote it all.

@@ -250,8 +250,9 @@ fn new_system_error(stand_in: Format, original: Format) -> List<Mismatch> {
   claim result.is_empty() == gives_python_no_system_error(stand_in, original)
 
   if first_system_error(stand_in.pieces) is none { return [] }
-  is_for_python = has_names(original.arguments) and original.position_count() == 0
-  if is_for_python { [:system_error_with_names] } else { [] }
+  passes_only_names = has_names(original.arguments) and original.position_count() == 0
+  formatter = formatter_for(stand_in.style, has_names: passes_only_names)
+  if formatter == :printf { [] } else { [:system_error_with_names] }
 }
 
 fn lost_system_error(stand_in: Format, original: Format) -> List<Mismatch> {

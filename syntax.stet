@@ -2,8 +2,19 @@
 
 import ./types { Type }
 
-// Percent style is for `printf`, unless it has names. Operator style is always for Python's %.
 pub type Style = percent | brace | operator
+
+// What a string is given to: C's `printf`, or Python's % operator or str.format.
+pub type Formatter = printf | python_percent | str_format
+
+// `printf` can't read a name, so a percent-style string that has names is for Python. It can't have
+// positions too, so any one of its placeholders shows whether it has names.
+pub table formatter_for(style: Style, has_names: Bool) -> Formatter {
+  :percent  | false => :printf
+  :percent  | true  => :python_percent
+  :operator | _     => :python_percent
+  :brace    | _     => :str_format
+}
 
 pub type Piece =
   // The text that's printed, so "%%" has become "%", and "{{" has become "{".

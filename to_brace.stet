@@ -3,16 +3,17 @@
 import ./arguments { Signature }
 import ./brace
 import ./errors { Feature }
-import ./syntax { Amount, Argument, Conversion, Number, Placeholder, Style }
+import ./syntax { Amount, Argument, Conversion, Formatter, Number, Placeholder }
 
-pub fn write(placeholder: Placeholder, style: Style, is_numbered: Bool) -> Text fails Feature {
+// The formatter is the one that the placeholder was written for.
+pub fn write(placeholder: Placeholder, formatter: Formatter, is_numbered: Bool) -> Text
+    fails Feature {
   conversion = placeholder.conversion else panic("percent style always has a conversion")
-  is_python = style == :operator or placeholder.argument is :name(_)
-  if not is_python { refuse_what_only_c_has(placeholder, conversion) }
+  if formatter == :printf { refuse_what_only_c_has(placeholder, conversion) }
 
   options = match conversion {
     :text | :character => text_options(placeholder, conversion)
-    else => number_options(placeholder, conversion, is_python)
+    else => number_options(placeholder, conversion, formatter)
   }
 
   // Python's "%(name)s" is "{name}", but "{name:>8}" would refuse some objects without the "!s".
@@ -72,9 +73,9 @@ fn text_options(placeholder: Placeholder, conversion: Conversion) -> Text {
   if placeholder.coercion is none { options + "s" } else { options }
 }
 
-fn number_options(placeholder: Placeholder, conversion: Conversion, is_python: Bool) -> Text {
+fn number_options(placeholder: Placeholder, conversion: Conversion, formatter: Formatter) -> Text {
   flags = placeholder.flags
-  is_signed = is_python or conversion == :decimal or conversion.is_float()
+  is_signed = formatter != :printf or conversion == :decimal or conversion.is_float()
   sign = if not is_signed { "" } else { flags.sign?.symbol else "" }
   alternate = if flags.is_alternate and conversion != :decimal { "#" } else { "" }
   letter = if flags.grouping is not none { 'n' } else { conversion.brace else 'd' }

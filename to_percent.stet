@@ -1,27 +1,28 @@
-// Writes a brace-style placeholder in percent or operator style. In percent style, a string with
-// names becomes one for Python's %, and any other becomes one for `printf`.
+// Writes a brace-style placeholder in percent or operator style, for `printf` or for Python's %.
 
 import ./arguments { Signature }
 import ./errors { Feature }
 import ./faults { has_feature }
 import ./percent
-import ./syntax { Align, Amount, Argument, Conversion, Placeholder }
+import ./syntax { Align, Amount, Argument, Conversion, Formatter, Placeholder }
 import ./types { Type }
 
 // What a placeholder's translation depends on in the rest of its string.
 pub data Context {
   source: Str,
   signature: read Signature,
-  is_numbered: Bool,
-  has_names: Bool,
-  is_python: Bool,  // Whether the translation is for Python's %, and not for `printf`.
-  first_gap: Size?,
-  first_nul: Size?,
+  formatter: Formatter,  // The one that the translation is for.
+  references: References,
+  first_gap: Size? = none,  // This and `first_nul` are only set for `printf`.
+  first_nul: Size? = none,
   assume_text: Bool,
 }
 
+// How the translation says which argument it means: as in "%s", "%1$s" or "%(name)s".
+pub type References = automatic | numbered | named
+
 spec fn is_consistent(context: Context) -> Bool {
-  context.has_names == (any argument, _ in context.signature { argument is :name(_) })
+  (context.references == :named) == (any argument, _ in context.signature { argument is :name(_) })
     and not (context.first_gap is some(gap) and context.signature.has(:position(gap)))
     and not (context.first_nul is some(nul) and context.source.get(nul) != 0)
 }
@@ -38,7 +39,9 @@ pub fn write(placeholder: Placeholder, context: Context) -> Text fails Feature {
   letter = conversion.percent else fail Feature.conversion
 
   // Python turns an integer into a float as needed, but `printf` reads each argument in one way.
-  if not context.is_python and conversion.is_float() and known is :integer(_) | :character(_) {
+  if context.formatter == :printf
+      and conversion.is_float()
+      and known is :integer(_) | :character(_) {
     fail Feature.integer_as_float
   }
 
@@ -61,13 +64,13 @@ fn refuse_unreachable_arguments(placeholder: Placeholder, context: Context) {
   }
 
   amounts = placeholder.amount_arguments()
-  if context.has_names and not amounts.is_empty() { fail Feature.amount_with_names }
+  if context.references == :named and not amounts.is_empty() { fail Feature.amount_with_names }
   for argument in amounts + [placeholder.argument] {
     match argument {
       :member(_, _) => fail Feature.member
       :name(name) => if not percent.is_name(name) { fail Feature.name }
       :position(index) => {
-        if context.has_names { fail Feature.position_with_names }
+        if context.references == :named { fail Feature.position_with_names }
         if context.first_gap is some(gap) and gap < index { fail Feature.gap }
         if context.first_nul is some(nul) and nul < placeholder.offset { fail Feature.after_nul }
       }
@@ -79,7 +82,7 @@ fn refuse_unreachable_arguments(placeholder: Placeholder, context: Context) {
 fn choose_conversion(placeholder: Placeholder, known: Type, context: Context) -> Conversion {
   is_text = known == :text or (context.assume_text and known.includes(:text))
   if placeholder.coercion is some(coercion) {
-    if context.is_python { return :text }
+    if context.formatter == :python_percent { return :text }
     if coercion != :str { fail Feature.coercion }
     return if is_text { :text } else { fail Feature.unknown_type }
   }
@@ -87,7 +90,10 @@ fn choose_conversion(placeholder: Placeholder, known: Type, context: Context) ->
   if placeholder.conversion is some(conversion) { return conversion }
 
   // Python's %s takes any value, and so will do unless numbers and text would be laid out apart.
-  if is_text or (context.is_python and is_same_for_every_type(placeholder)) { return :text }
+  if is_text or (context.formatter == :python_percent and is_same_for_every_type(placeholder)) {
+    return :text
+  }
+
   if known is :integer(_) | :character(_) { :decimal } else { fail Feature.unknown_type }
 }
 
@@ -104,7 +110,7 @@ fn number_flags(placeholder: Placeholder, conversion: Conversion, context: Conte
   if flags.hides_negative_zero { fail Feature.negative_zero }
 
   sign = flags.sign?.symbol else ""
-  if not context.is_python and conversion is :octal | :hex | :hex_upper {
+  if context.formatter == :printf and conversion is :octal | :hex | :hex_upper {
     if not sign.is_empty() { fail Feature.sign }
 
     // C writes "017" and "0" where Python writes "0o17" and "0x0".
@@ -141,7 +147,7 @@ fn amount_text(amount: Amount, context: Context) -> Text {
 
 fn argument_text(argument: Argument, context: Context) -> Text {
   match argument {
-    :position(index) => if context.is_numbered { "{index + 1}$" } else { "" }
+    :position(index) => if context.references == :numbered { "{index + 1}$" } else { "" }
     :name(name) => "({name})"
     :member(_, _) => panic("members have been refused")
   }

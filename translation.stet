@@ -21,12 +21,7 @@ pub fn Format.to_brace(self, assume_integers: Bool = false) -> Format fails Tran
 
   if @style == :brace { return self }
   refuse_system_errors(@pieces)
-  is_numbered = needs_numbers(self)
-  rewrite(self, :brace, placeholder => {
-    text = to_brace.write(placeholder, @style, is_numbered)
-    if not assume_integers { to_brace.refuse_non_integers(placeholder, @arguments) }
-    text
-  })
+  translate(self, :brace, assume_text: false, assume_integers)
 }
 
 // Returns a string in percent style that prints the same text from the same arguments.
@@ -42,29 +37,7 @@ pub fn Format.to_percent(self, assume_text: Bool = false, assume_integers: Bool 
   claim if fails error { names_a_fault(error, self) or names_a_nul(error, self) }
 
   if @style == :percent { return self }
-  is_named = has_names(@arguments)
-  first_nul = @source.bytes.find(0)
-  if @style == :operator {
-    return rewrite(self, :percent, placeholder => {
-      if is_named { return placeholder.source }
-      text = printf.from_operator(placeholder, first_nul, assume_text)
-      if not assume_integers { to_brace.refuse_non_integers(placeholder, @arguments) }
-      text
-    })
-  }
-
-  context = to_percent.Context {
-    source: @source,
-    signature: @arguments,
-    is_numbered: needs_numbers(self),
-    has_names: is_named,
-    is_python: is_named,
-    first_gap: @first_gap(),
-    first_nul,
-    assume_text,
-  }
-
-  rewrite(self, :percent, placeholder => to_percent.write(placeholder, context))
+  translate(self, :percent, assume_text, assume_integers)
 }
 
 // Returns a string in operator style that prints the same text from the same arguments.
@@ -90,25 +63,7 @@ pub fn Format.to_operator(self, assume_text: Bool = false) -> Format fails Trans
   if @style == :operator { return self }
   refuse_system_errors(@pieces)
   refuse_disorder(@pieces)
-  is_named = has_names(@arguments)
-  if @style == :percent {
-    return rewrite(self, :operator, placeholder => {
-      if is_named { placeholder.source } else { printf.for_operator(placeholder) }
-    })
-  }
-
-  context = to_percent.Context {
-    source: @source,
-    signature: @arguments,
-    is_numbered: false,
-    has_names: is_named,
-    is_python: true,
-    first_gap: none,
-    first_nul: none,  // The operator reads on.
-    assume_text,
-  }
-
-  rewrite(self, :operator, placeholder => to_percent.write(placeholder, context))
+  translate(self, :operator, assume_text, assume_integers: false)
 }
 
 // Python has nothing like "%m". No other change to the string would help, so it's blamed first.
@@ -117,18 +72,95 @@ fn refuse_system_errors(pieces: [Piece]) {
   fail TranslationError { placeholder: "%m", offset, feature: :conversion }
 }
 
+// What has to change depends on the two formatters, and not on the styles that lead to them. It's
+// inline so that each caller keeps only the arms for its own style.
+inline fn translate(
+  format: Format,
+  style: Style,
+  assume_text: Bool,
+  assume_integers: Bool,
+) -> Format fails TranslationError {
+  spec involves_percent = format.style == :percent or style == :percent
+
+  proved require format.style != style
+  claim if succeeds and involves_percent { not is_cut_short_in_percent_style(format) }
+  claim if fails error {
+    names_a_fault(error, format) or (involves_percent and names_a_nul(error, format))
+  }
+
+  is_named = has_names(format.arguments)
+  from = formatter_for(format.style, is_named)
+  to = formatter_for(style, is_named)
+  source = match (from, to) {
+    (:printf, :printf) | (:python_percent, :python_percent) | (:str_format, :str_format) =>
+      format.source
+    (_, :str_format) => {
+      is_numbered = needs_numbers(format)
+      rewrite(format.pieces, style, placeholder => {
+        text = to_brace.write(placeholder, from, is_numbered)
+        if not assume_integers { to_brace.refuse_non_integers(placeholder, format.arguments) }
+        text
+      })
+    }
+    (:str_format, _) => {
+      context = context_for(format, to, is_named, assume_text)
+      rewrite(format.pieces, style, placeholder => to_percent.write(placeholder, context))
+    }
+    (:printf, :python_percent) => rewrite(format.pieces, style, printf.for_operator)
+    (:python_percent, :printf) => {
+      first_nul = format.source.bytes.find(0)
+      rewrite(format.pieces, style, placeholder => {
+        text = printf.from_operator(placeholder, first_nul, assume_text)
+        if not assume_integers { to_brace.refuse_non_integers(placeholder, format.arguments) }
+        text
+      })
+    }
+  }
+
+  // This comes last, so that a placeholder with a fault is blamed first.
+  if from == :printf or to == :printf { refuse_literal_nul(format) }
+  parse(source, style) catch _ { panic("a translation is always a valid string") }
+}
+
+// Gathers what's needed to write a brace-style string for this formatter.
+fn context_for(
+  format: Format,
+  formatter: Formatter,
+  is_named: Bool,
+  assume_text: Bool,
+) -> to_percent.Context {
+  var context = to_percent.Context {
+    source: format.source,
+    signature: format.arguments,
+    formatter,
+    references: if is_named { :named } else { :automatic },
+    assume_text,
+  }
+
+  // Python's % can't number its arguments, so it meets no gap, and it reads on after a NUL.
+  if formatter == :printf {
+    if needs_numbers(format) { context.references = :numbered }
+    context.first_gap = format.first_gap()
+    context.first_nul = format.source.bytes.find(0)
+  }
+
+  context
+}
+
 // Brace style takes a width after its value and the others before it, so automatic numbering would
 // swap the two.
 fn needs_numbers(format: Format) -> Bool {
   format.is_numbered
     or format.pieces.any(
-      piece => piece is :placeholder(found) and not found.amount_arguments().is_empty()
+      piece => piece is :placeholder(found)
+        and (found.width is some(:from_argument(_)) or found.precision is some(:from_argument(_)))
     )
 }
 
-fn rewrite(format: Format, style: Style, write: fn(Placeholder) -> Text fails Feature) -> Format {
+// Joins the literal text, escaped for the style, and each placeholder as `write` gives it.
+fn rewrite(pieces: [Piece], style: Style, write: fn(Placeholder) -> Text fails Feature) -> Text {
   var source = ""
-  for piece in format.pieces {
+  for piece in pieces {
     match piece {
       :literal(text) => source.add(escape(text, style))
       :placeholder(placeholder) => source.add(write(placeholder) catch feature {
@@ -142,18 +174,14 @@ fn rewrite(format: Format, style: Style, write: fn(Placeholder) -> Text fails Fe
     }
   }
 
-  // This comes last, so that a placeholder with a fault is blamed first.
-  if style == :percent or format.style == :percent { refuse_literal_nul(format) }
-  parse(source, style) catch _ { panic("a translation is always a valid string") }
+  source
 }
 
-// `printf` stops at a NUL and Python prints it, so they'd print different text. A string with names
-// is for Python in every style.
+// `printf` stops at a NUL and Python prints it, so they'd print different text.
 fn refuse_literal_nul(format: Format) fails TranslationError {
+  proved require not has_names(format.arguments)
   claim fails == is_cut_short_in_percent_style(format)
   claim if fails error { names_a_nul(error, format) }
-
-  if has_names(format.arguments) { return }
 
   // The search starts after the last placeholder, since that may have a NUL as its fill.
   var start = 0
