@@ -9,15 +9,16 @@ must only panic explicitly
 part buffers, members, negatives, sizes, stand_in, translation
 
 import ./arguments { Call, Signature, is_used, lists_used, matches, signature_of, suits }
+import ./between_percent_and_operator { operator_to_printf, printf_to_operator }
+import ./differences { refuse_non_integers }
 import ./errors
 import ./faults { has_feature }
 import ./formatters { are_all_reached, have_right_types, takes_negative_width }
+import ./from_brace
 import ./order { is_in_order, names_first_break, refuse_disorder }
 import ./pieces { covers, escape, split }
-import ./printf
 import ./syntax { Formatter, formatter_for }
 import ./to_brace
-import ./to_percent
 import ./types
 import ./written { are_all_written, fits_numbering, positions_in }
 

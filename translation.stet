@@ -98,20 +98,20 @@ inline fn translate(
       is_numbered = needs_numbers(format)
       rewrite(format.pieces, style, placeholder => {
         text = to_brace.write(placeholder, from, is_numbered)
-        if not assume_integers { to_brace.refuse_non_integers(placeholder, format.arguments) }
+        if not assume_integers { refuse_non_integers(placeholder, format.arguments) }
         text
       })
     }
     (:str_format, _) => {
       context = context_for(format, to, is_named, assume_text)
-      rewrite(format.pieces, style, placeholder => to_percent.write(placeholder, context))
+      rewrite(format.pieces, style, placeholder => from_brace.write(placeholder, context))
     }
-    (:printf, :python_percent) => rewrite(format.pieces, style, printf.for_operator)
+    (:printf, :python_percent) => rewrite(format.pieces, style, printf_to_operator)
     (:python_percent, :printf) => {
       first_nul = format.source.bytes.find(0)
       rewrite(format.pieces, style, placeholder => {
-        text = printf.from_operator(placeholder, first_nul, assume_text)
-        if not assume_integers { to_brace.refuse_non_integers(placeholder, format.arguments) }
+        text = operator_to_printf(placeholder, first_nul, assume_text)
+        if not assume_integers { refuse_non_integers(placeholder, format.arguments) }
         text
       })
     }
@@ -128,8 +128,8 @@ fn context_for(
   formatter: Formatter,
   is_named: Bool,
   assume_text: Bool,
-) -> to_percent.Context {
-  var context = to_percent.Context {
+) -> from_brace.Context {
+  var context = from_brace.Context {
     source: format.source,
     signature: format.arguments,
     formatter,

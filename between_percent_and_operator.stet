@@ -1,18 +1,18 @@
 // Writes a `printf` placeholder for Python's % operator, and one of the operator's for `printf`.
 // Neither has a name, and both are numbered automatically.
 
+import ./differences { pads_with_zeros, refuse_octal_and_hex_flags, refuse_what_only_c_has }
 import ./errors { Feature }
 import ./syntax { Amount, Conversion, Placeholder }
-import ./to_brace { pads_with_zeros, refuse_what_only_c_has }
 
-pub fn for_operator(placeholder: Placeholder) -> Text fails Feature {
+pub fn printf_to_operator(placeholder: Placeholder) -> Text fails Feature {
   conversion = placeholder.conversion else panic("percent style always has a conversion")
   refuse_what_only_c_has(placeholder, conversion)
   if placeholder.flags.grouping is not none { fail Feature.grouping }
   write(placeholder, conversion)
 }
 
-pub fn from_operator(placeholder: Placeholder, first_nul: Size?, assume_text: Bool) -> Text
+pub fn operator_to_printf(placeholder: Placeholder, first_nul: Size?, assume_text: Bool) -> Text
     fails Feature {
   conversion = placeholder.conversion else panic("operator style always has a conversion")
   if first_nul is some(nul) and nul < placeholder.offset { fail Feature.after_nul }
@@ -21,13 +21,7 @@ pub fn from_operator(placeholder: Placeholder, first_nul: Size?, assume_text: Bo
     if not assume_text { fail Feature.unknown_type }
   }
 
-  if conversion is :octal | :hex | :hex_upper {
-    if placeholder.flags.sign is some(:plus | :space) { fail Feature.sign }
-
-    // C writes "017" and "0" where Python writes "0o17" and "0x0".
-    if placeholder.flags.is_alternate { fail Feature.alternate_form }
-  }
-
+  refuse_octal_and_hex_flags(placeholder.flags, conversion)
   write(placeholder, conversion)
 }
 

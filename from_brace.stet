@@ -1,6 +1,7 @@
 // Writes a brace-style placeholder in percent or operator style, for `printf` or for Python's %.
 
 import ./arguments { Signature }
+import ./differences { refuse_octal_and_hex_flags }
 import ./errors { Feature }
 import ./faults { has_feature }
 import ./percent
@@ -108,15 +109,9 @@ fn number_flags(placeholder: Placeholder, conversion: Conversion, context: Conte
   flags = placeholder.flags
   if flags.grouping is not none { fail Feature.grouping }
   if flags.hides_negative_zero { fail Feature.negative_zero }
+  if context.formatter == :printf { refuse_octal_and_hex_flags(flags, conversion) }
 
   sign = flags.sign?.symbol else ""
-  if context.formatter == :printf and conversion is :octal | :hex | :hex_upper {
-    if not sign.is_empty() { fail Feature.sign }
-
-    // C writes "017" and "0" where Python writes "0o17" and "0x0".
-    if flags.is_alternate { fail Feature.alternate_form }
-  }
-
   if flags.is_alternate and conversion != :decimal { "{sign}#" } else { sign }
 }
 
