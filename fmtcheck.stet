@@ -6,7 +6,10 @@ pub module
 // The strings come from translators and from other people's code.
 must only panic explicitly
 
-part buffers, members, negatives, sizes, stand_in, translation
+part mismatch, stand_in, translation
+
+// The rules for a stand-in.
+part buffers, counts, gaps, members, needs, negatives, sizes, system_errors, unused
 
 import ./arguments { Call, Signature, is_used, lists_used, matches, signature_of, suits }
 import ./between_percent_and_operator { operator_to_printf, printf_to_operator }

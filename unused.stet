@@ -1,0 +1,71 @@
+// Keeps a stand-in from leaving out an argument, where the operator or the caller forbids that.
+
+part of fmtcheck
+
+fn unused_arguments(stand_in: Format, original: Format) -> List<Mismatch> {
+  claim result.is_empty() == uses_all(stand_in, original)
+
+  hidden = mere_owners(stand_in)
+  was_hidden = mere_owners(original)
+  var mismatches = List<Mismatch>()
+  for argument, _ in original.arguments {
+    invariant mismatches.is_empty() == every done, _ in original.arguments {
+      _rest.has(done)
+        or (stand_in.arguments.has(done) and (was_hidden.has(done) or not hidden.has(done)))
+    }
+
+    is_reduced_to_members = hidden.has(argument) and not was_hidden.has(argument)
+    if is_reduced_to_members or not stand_in.arguments.has(argument) {
+      mismatches.push(:unused(argument))
+    }
+  }
+
+  mismatches
+}
+
+// The operator raises unless it reads every value in its tuple. A position that the original skips
+// needs no reason, since the stand-in either reads it or leaves out a later one.
+fn left_over_positions(stand_in: Format, original: Format) -> List<Mismatch> {
+  claim result.is_empty() == leaves_none_over(stand_in, original)
+
+  var mismatches = List<Mismatch>()
+  for argument, _ in original.arguments {
+    if is_left_over(argument, stand_in, original) { mismatches.push(:unused(argument)) }
+  }
+
+  mismatches
+}
+
+fn is_left_over(argument: Argument, stand_in: Format, original: Format) -> Bool {
+  stand_in.style == :operator
+    and argument is :position(_)
+    and original.arguments.has(argument)
+    and not stand_in.arguments.has(argument)
+}
+
+spec fn leaves_none_over(stand_in: Format, original: Format) -> Bool {
+  stand_in.style != :operator or every argument, _ in original.arguments {
+    if argument is :position(_) { stand_in.arguments.has(argument) }
+  }
+}
+
+spec fn uses_all(stand_in: Format, original: Format) -> Bool {
+  (every argument, _ in original.arguments { stand_in.arguments.has(argument) })
+    and uses_no_more(original, stand_in)
+}
+
+proof fn reads_whole_tuple(stand_in: Format, original: Format, count: Int) {
+  require stand_in.style == :operator
+  require asks_no_more(stand_in, original) and leaves_none_over(stand_in, original)
+  require every argument, _ in original.arguments {
+    if argument is :position(index) { index < count }
+  }
+
+  require count == 0
+    or (Size.of(count - 1) is some(last) and original.arguments.has(:position(last)))
+  claim positions_in(stand_in.pieces, :operator) == range_list(0, count)
+
+  operator_has_no_gap(stand_in)
+  size = positions_in(stand_in.pieces, :operator).size
+  if size > count { prove not stand_in.arguments.has(:position(count)) }
+}
