@@ -2,24 +2,18 @@
 
 part of fmtcheck
 
-// The program goes on to read what %n wrote, so that argument can't be left out. One that's left
-// over has a reason already.
+// The program goes on to read what %n wrote, so that argument can't be left out.
 fn unwritten_counts(stand_in: Format, original: Format) -> List<Mismatch> {
-  claim if leaves_none_over(stand_in, original) {
-    result.is_empty() == writes_all_counts(stand_in, original)
-  }
+  claim result.is_empty() == writes_all_counts(stand_in, original)
 
+  wanted = counters(original)
+  if wanted.is_empty() { return [] }
   written = counters(stand_in)
   var mismatches = List<Mismatch>()
-  wanted = counters(original)
   for argument in wanted {
-    invariant if leaves_none_over(stand_in, original) {
-      mismatches.is_empty() == every done in wanted { _rest.has(done) or written.has(done) }
-    }
+    invariant mismatches.is_empty() == every done in wanted { _rest.has(done) or written.has(done) }
 
-    if not (written.has(argument) or is_left_over(argument, stand_in, original)) {
-      mismatches.push(:unwritten(argument))
-    }
+    if not written.has(argument) { mismatches.push(:unwritten(argument)) }
   }
 
   mismatches

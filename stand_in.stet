@@ -107,20 +107,26 @@ pub fn Format.mismatches_with(
   claim terminates
   claim result.is_empty() == is_stand_in(self, original, must_use_all)
 
-  hazards = unmet_needs(self, original)
+  unused = unused_arguments(self, original, must_use_all)
+  var unwritten = unwritten_counts(self, original)
+
+  // Each position that an operator stand-in leaves out is `unused`, and that's its only reason,
+  // even if the original writes a count to it.
+  if @style == :operator and not unused.is_empty() {
+    unwritten.retain(reason => reason is :unwritten(argument) and @arguments.has(argument))
+  }
+
+  mismatches = unmet_needs(self, original)
     + whole_objects(self, original)
     + new_gaps(self, original)
     + new_amounts(self, original)
     + values_as_amounts(self, original)
     + huge_numbers(self, original)
     + overreads(self, original)
-    + unwritten_counts(self, original)
+    + unwritten
     + new_system_error(self, original)
-  if must_use_all {
-    return hazards + unused_arguments(self, original) + lost_system_error(self, original)
-  }
-
-  if @style == :operator { hazards + left_over_positions(self, original) } else { hazards }
+    + unused
+  if must_use_all { mismatches + lost_system_error(self, original) } else { mismatches }
 }
 
 spec fn is_stand_in(stand_in: Format, original: Format, must_use_all: Bool) -> Bool {

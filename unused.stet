@@ -2,45 +2,33 @@
 
 part of fmtcheck
 
-fn unused_arguments(stand_in: Format, original: Format) -> List<Mismatch> {
-  claim result.is_empty() == uses_all(stand_in, original)
+fn unused_arguments(stand_in: Format, original: Format, must_use_all: Bool) -> List<Mismatch> {
+  claim result.is_empty()
+    == (leaves_none_over(stand_in, original) and (uses_all(stand_in, original) or not must_use_all))
 
-  hidden = mere_owners(stand_in)
-  was_hidden = mere_owners(original)
+  // The operator raises unless it reads every value in its tuple. A position that the original
+  // skips needs no reason, since the stand-in either reads it or leaves out a later one.
+  if not must_use_all and stand_in.style != :operator { return [] }
+
+  // Reading a member of an argument isn't using it.
+  hidden = if must_use_all { mere_owners(stand_in) } else { Set<Argument>() }
+  was_hidden = if hidden.is_empty() { Set<Argument>() } else { mere_owners(original) }
   var mismatches = List<Mismatch>()
   for argument, _ in original.arguments {
     invariant mismatches.is_empty() == every done, _ in original.arguments {
       _rest.has(done)
+        or not (must_use_all or done is :position(_))
         or (stand_in.arguments.has(done) and (was_hidden.has(done) or not hidden.has(done)))
     }
 
+    is_required = must_use_all or argument is :position(_)
     is_reduced_to_members = hidden.has(argument) and not was_hidden.has(argument)
-    if is_reduced_to_members or not stand_in.arguments.has(argument) {
+    if is_required and (is_reduced_to_members or not stand_in.arguments.has(argument)) {
       mismatches.push(:unused(argument))
     }
   }
 
   mismatches
-}
-
-// The operator raises unless it reads every value in its tuple. A position that the original skips
-// needs no reason, since the stand-in either reads it or leaves out a later one.
-fn left_over_positions(stand_in: Format, original: Format) -> List<Mismatch> {
-  claim result.is_empty() == leaves_none_over(stand_in, original)
-
-  var mismatches = List<Mismatch>()
-  for argument, _ in original.arguments {
-    if is_left_over(argument, stand_in, original) { mismatches.push(:unused(argument)) }
-  }
-
-  mismatches
-}
-
-fn is_left_over(argument: Argument, stand_in: Format, original: Format) -> Bool {
-  stand_in.style == :operator
-    and argument is :position(_)
-    and original.arguments.has(argument)
-    and not stand_in.arguments.has(argument)
 }
 
 spec fn leaves_none_over(stand_in: Format, original: Format) -> Bool {
