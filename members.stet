@@ -9,16 +9,16 @@ fn whole_objects(stand_in: Format, original: Format) -> List<Mismatch> {
     result.is_empty() == uses_no_more(stand_in, original)
   }
 
-  hidden = mere_owners(original)
-  if hidden.is_empty() { return [] }
-  still_hidden = mere_owners(stand_in)
+  original_owners = mere_owners(original)
+  if original_owners.is_empty() { return [] }
+  stand_in_owners = mere_owners(stand_in)
   var mismatches = List<Mismatch>()
   for argument, _ in stand_in.arguments {
     invariant mismatches.is_empty() == every done, _ in stand_in.arguments {
-      _rest.has(done) or not hidden.has(done) or still_hidden.has(done)
+      _rest.has(done) or not original_owners.has(done) or stand_in_owners.has(done)
     }
 
-    if hidden.has(argument) and not still_hidden.has(argument) {
+    if original_owners.has(argument) and not stand_in_owners.has(argument) {
       mismatches.push(:whole_object(argument))
     }
   }

@@ -12,8 +12,8 @@ data NestedAmount {
 
 // Returns the arguments that the stand-in could raise on if they're negative, where the original
 // wouldn't.
-fn new_amounts(stand_in: Format, original: Format) -> List<Mismatch> {
-  claim result.is_empty() == adds_no_amount(stand_in, original)
+fn risky_brace_amounts(stand_in: Format, original: Format) -> List<Mismatch> {
+  claim result.is_empty() == adds_no_risky_brace_amount(stand_in, original)
 
   amounts = nested_amounts(stand_in)
   if amounts.is_empty() { return [] }
@@ -59,7 +59,7 @@ fn signed_by_width(found: Placeholder) -> Argument? {
   if is_in_place and may_have_sign { found.argument } else { none }
 }
 
-spec fn adds_no_amount(stand_in: Format, original: Format) -> Bool {
+spec fn adds_no_risky_brace_amount(stand_in: Format, original: Format) -> Bool {
   every amount: NestedAmount {
     if nests(stand_in, amount) {
       nests(original, amount) or nests(original, NestedAmount { ..amount, sign_of: none })
@@ -94,7 +94,7 @@ proof fn negatives_carry_over(
   call: Call,
   negative: Set<Argument>,
 ) {
-  require adds_no_amount(stand_in, original)
+  require adds_no_risky_brace_amount(stand_in, original)
   require suits(call, stand_in.pieces, stand_in.style)
   claim if accepts_negatives(original, call, negative) {
     accepts_negatives(stand_in, call, negative)
@@ -109,15 +109,20 @@ proof fn negatives_carry_over(
     }
   }
 
-  prove every piece in stand_in.pieces {
+  nests_each_amount(stand_in)
+}
+
+proof fn nests_each_amount(format: Format) {
+  require format.style == :brace
+  claim every piece in format.pieces {
     if piece is :placeholder(found) and found.precision is some(:from_argument(argument)) {
-      nests(stand_in, NestedAmount { argument, sign_of: none })
+      nests(format, NestedAmount { argument, sign_of: none })
     }
   }
 
-  prove every piece in stand_in.pieces {
+  claim every piece in format.pieces {
     if piece is :placeholder(found) and found.width is some(:from_argument(argument)) {
-      nests(stand_in, NestedAmount { argument, sign_of: signed_by_width(found) })
+      nests(format, NestedAmount { argument, sign_of: signed_by_width(found) })
     }
   }
 }

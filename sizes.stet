@@ -8,15 +8,15 @@ const modest_number = 1000
 // Returns the arguments that the stand-in takes a width or a precision from, though the original
 // doesn't. Brace style has a stricter rule in negatives.stet, which gives each of those a reason.
 fn values_as_amounts(stand_in: Format, original: Format) -> List<Mismatch> {
-  claim if adds_no_amount(stand_in, original) {
+  claim if adds_no_risky_brace_amount(stand_in, original) {
     result.is_empty() == takes_known_amounts(stand_in, original)
   }
 
   proof brace_rule_is_stricter(stand_in, original)
   if stand_in.style == :brace { return [] }
-  amounts = amount_arguments(stand_in)
+  amounts = arguments_used_as_amounts(stand_in)
   if amounts.is_empty() { return [] }
-  known = amount_arguments(original)
+  known = arguments_used_as_amounts(original)
   var mismatches = List<Mismatch>()
   for argument in amounts {
     if not known.has(argument) { mismatches.push(:not_an_amount(argument)) }
@@ -25,7 +25,7 @@ fn values_as_amounts(stand_in: Format, original: Format) -> List<Mismatch> {
   mismatches
 }
 
-fn amount_arguments(format: Format) -> Set<Argument> {
+fn arguments_used_as_amounts(format: Format) -> Set<Argument> {
   claim every argument: Argument { result.has(argument) == is_amount(argument, format.pieces) }
 
   var amounts = Set<Argument>()
@@ -89,22 +89,11 @@ spec fn is_amount(argument: Argument, pieces: [Piece]) -> Bool {
 }
 
 proof fn brace_rule_is_stricter(stand_in: Format, original: Format) {
-  claim if stand_in.style == :brace and adds_no_amount(stand_in, original) {
+  claim if stand_in.style == :brace and adds_no_risky_brace_amount(stand_in, original) {
     takes_known_amounts(stand_in, original)
   }
 
-  if stand_in.style != :brace { return }
-  prove every piece in stand_in.pieces {
-    if piece is :placeholder(found) and found.precision is some(:from_argument(argument)) {
-      nests(stand_in, NestedAmount { argument, sign_of: none })
-    }
-  }
-
-  prove every piece in stand_in.pieces {
-    if piece is :placeholder(found) and found.width is some(:from_argument(argument)) {
-      nests(stand_in, NestedAmount { argument, sign_of: signed_by_width(found) })
-    }
-  }
+  if stand_in.style == :brace { nests_each_amount(stand_in) }
 }
 
 spec fn writes_no_huge_number(stand_in: Format, original: Format) -> Bool {

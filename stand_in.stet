@@ -119,7 +119,7 @@ pub fn Format.mismatches_with(
   mismatches = unmet_needs(self, original)
     + whole_objects(self, original)
     + new_gaps(self, original)
-    + new_amounts(self, original)
+    + risky_brace_amounts(self, original)
     + values_as_amounts(self, original)
     + huge_numbers(self, original)
     + overreads(self, original)
@@ -133,7 +133,7 @@ spec fn is_stand_in(stand_in: Format, original: Format, must_use_all: Bool) -> B
   asks_no_more(stand_in, original)
     and uses_no_more(stand_in, original)
     and adds_no_gap(stand_in, original)
-    and adds_no_amount(stand_in, original)
+    and adds_no_risky_brace_amount(stand_in, original)
     and takes_known_amounts(stand_in, original)
     and writes_no_huge_number(stand_in, original)
     and reads_no_further(stand_in, original)

@@ -11,18 +11,19 @@ fn unused_arguments(stand_in: Format, original: Format, must_use_all: Bool) -> L
   if not must_use_all and stand_in.style != :operator { return [] }
 
   // Reading a member of an argument isn't using it.
-  hidden = if must_use_all { mere_owners(stand_in) } else { Set<Argument>() }
-  was_hidden = if hidden.is_empty() { Set<Argument>() } else { mere_owners(original) }
+  stand_in_owners = if must_use_all { mere_owners(stand_in) } else { Set<Argument>() }
+  original_owners = if stand_in_owners.is_empty() { Set<Argument>() } else { mere_owners(original) }
   var mismatches = List<Mismatch>()
   for argument, _ in original.arguments {
     invariant mismatches.is_empty() == every done, _ in original.arguments {
       _rest.has(done)
         or not (must_use_all or done is :position(_))
-        or (stand_in.arguments.has(done) and (was_hidden.has(done) or not hidden.has(done)))
+        or (stand_in.arguments.has(done)
+          and (original_owners.has(done) or not stand_in_owners.has(done)))
     }
 
     is_required = must_use_all or argument is :position(_)
-    is_reduced_to_members = hidden.has(argument) and not was_hidden.has(argument)
+    is_reduced_to_members = stand_in_owners.has(argument) and not original_owners.has(argument)
     if is_required and (is_reduced_to_members or not stand_in.arguments.has(argument)) {
       mismatches.push(:unused(argument))
     }
