@@ -1,23 +1,20 @@
 import ./fmtcheck { parse }
-
-fn percent_types(source: Str) -> List<(Argument, Type)> {
-  parse(source, :percent).arguments.map((argument, expected) => (argument, expected))
-}
+import ./helpers { types }
 
 const int = Type.integer(:int)
 
-test percent_types {
-  "no placeholders, 100%%" => []
-  "%s has %d"              => [(:position(0), :text), (:position(1), int)]
-  "%2$-8.3f"               => [(:position(1), :float(:double))]
-  "%*.*s"                  => [(:position(0), int), (:position(1), int), (:position(2), :text)]
-  "%1$d (%1$#x)"           => [(:position(0), int)]
-  "%1$*1$d"                => [(:position(0), int)]
-  "%1$d is %1$c"           => [(:position(0), :character(:int))]
-  "%(n)s %(n).1f"          => [(:name("n"), :number)]
-  "%(n)d %(n)x"            => [(:name("n"), :integer(:any_size))]
-  "%(n)d %(n)c"            => [(:name("n"), :character(:any_size))]
-  "%2147483647$s"          => [(:position(2147483646), :text)]
+test types {
+  "no placeholders, 100%%", :percent => []
+  "%s has %d", :percent              => [(:position(0), :text), (:position(1), int)]
+  "%2$-8.3f", :percent               => [(:position(1), :float(:double))]
+  "%*.*s", :percent                  => [(:position(0), int), (:position(1), int), (:position(2), :text)]
+  "%1$d (%1$#x)", :percent           => [(:position(0), int)]
+  "%1$*1$d", :percent                => [(:position(0), int)]
+  "%1$d is %1$c", :percent           => [(:position(0), :character(:int))]
+  "%(n)s %(n).1f", :percent          => [(:name("n"), :number)]
+  "%(n)d %(n)x", :percent            => [(:name("n"), :integer(:any_size))]
+  "%(n)d %(n)c", :percent            => [(:name("n"), :character(:any_size))]
+  "%2147483647$s", :percent          => [(:position(2147483646), :text)]
 }
 
 test "one argument can't have incompatible types" {

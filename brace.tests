@@ -1,25 +1,10 @@
 import unicode
 import ./errors { ParseError }
 import ./fmtcheck { parse }
-
-fn only(source: Str) -> Placeholder {
-  [:placeholder(placeholder)] = parse(source, :brace).pieces else panic("expected one placeholder")
-  placeholder
-}
-
-fn problem(source: Str) -> Problem? {
-  _ = parse(source, :brace) catch error { return error.problem }
-  none
-}
-
-fn type_for(source: Str) -> Type { only(source).expects }
-
-fn types(source: Str) -> List<(Argument, Type)> {
-  parse(source, :brace).arguments.map((argument, expected) => (argument, expected))
-}
+import ./helpers { only, problem, type_for, types }
 
 test "every part of a placeholder is read" {
-  expect only(`{name:>10}`) == Placeholder {
+  expect only(`{name:>10}`, :brace) == Placeholder {
     source: `{name:>10}`,
     offset: 0,
     argument: :name("name"),
@@ -28,7 +13,7 @@ test "every part of a placeholder is read" {
     width: :fixed(10),
   }
 
-  full = only(`{2:é^+z#012,.3f}`)
+  full = only(`{2:é^+z#012,.3f}`, :brace)
   expect full.flags == Flags {
     fill: 'é',
     align: :center,
@@ -39,11 +24,11 @@ test "every part of a placeholder is read" {
   }
 
   expect full.width == :fixed(12) and full.precision == :fixed(3) and full.conversion == :fixed
-  expect only(`{:<08}`).flags == Flags { align: :left, pads_with_zeros: true }
-  expect only(`{:<<8}`).flags == Flags { fill: '<', align: :left }
-  expect only(`{!r}`).coercion == :repr
-  expect only(`{١٢}`).argument == :position(12)
-  expect only(`{0[}:].b}`).argument == :member(:position(0), `[}:].b`)
+  expect only(`{:<08}`, :brace).flags == Flags { align: :left, pads_with_zeros: true }
+  expect only(`{:<<8}`, :brace).flags == Flags { fill: '<', align: :left }
+  expect only(`{!r}`, :brace).coercion == :repr
+  expect only(`{١٢}`, :brace).argument == :position(12)
+  expect only(`{0[}:].b}`, :brace).argument == :member(:position(0), `[}:].b`)
 }
 
 test "literal text is unescaped" {
@@ -52,64 +37,64 @@ test "literal text is unescaped" {
 }
 
 test type_for {
-  `{}`      => :anything
-  `{:}`     => :anything
-  `{!r:>8}` => :anything
-  `{:8}`    => :text_or_number
-  `{:.3}`   => :text_or_float
-  `{:+.3}`  => :float(:any_size)
-  `{:,}`    => :number
-  `{:.1%}`  => :number
-  `{:n}`    => :number
-  `{:_x}`   => :integer(:any_size)
-  `{:c}`    => :character(:any_size)
-  `{:05s}`  => :text
+  `{}`, :brace      => :anything
+  `{:}`, :brace     => :anything
+  `{!r:>8}`, :brace => :anything
+  `{:8}`, :brace    => :text_or_number
+  `{:.3}`, :brace   => :text_or_float
+  `{:+.3}`, :brace  => :float(:any_size)
+  `{:,}`, :brace    => :number
+  `{:.1%}`, :brace  => :number
+  `{:n}`, :brace    => :number
+  `{:_x}`, :brace   => :integer(:any_size)
+  `{:c}`, :brace    => :character(:any_size)
+  `{:05s}`, :brace  => :text
 }
 
 const integer = Type.integer(:any_size)
 
 test types {
-  `{:{}.{}f}`     => [(:position(1), integer), (:position(2), integer), (:position(0), :number)]
-  `{a} {} {a:s}`  => [(:name("a"), :text), (:position(0), :anything)]
-  `{0:d} {0:.1f}` => [(:position(0), integer)]
-  `{0:,} {0:.3}`  => [(:position(0), :float(:any_size))]
-  `{a.b:d}`       => [(:name("a"), :anything), (:member(:name("a"), ".b"), integer)]
-  `{user.name}`   => [(:name("user"), :anything), (:member(:name("user"), ".name"), :anything)]
+  `{:{}.{}f}`, :brace     => [(:position(1), integer), (:position(2), integer), (:position(0), :number)]
+  `{a} {} {a:s}`, :brace  => [(:name("a"), :text), (:position(0), :anything)]
+  `{0:d} {0:.1f}`, :brace => [(:position(0), integer)]
+  `{0:,} {0:.3}`, :brace  => [(:position(0), :float(:any_size))]
+  `{a.b:d}`, :brace       => [(:name("a"), :anything), (:member(:name("a"), ".b"), integer)]
+  `{user.name}`, :brace   => [(:name("user"), :anything), (:member(:name("user"), ".name"), :anything)]
 }
 
 test problem {
-  `{`             => :unfinished
-  `{0:{1}`        => :unfinished
-  `{a[0}`         => :unfinished
-  `a}b`           => :unmatched_brace
-  `{a{b}}`        => :unexpected('{')
-  `{!x}`          => :unexpected('x')
-  `{a[0]b}`       => :unexpected('b')
-  `{:dd}`         => :unexpected('d')
-  `{:i}`          => :unknown_conversion('i')
-  `{:%Y-%m}`      => :unexpected('Y')
-  `{a.}`          => :empty_member
-  `{a[]}`         => :empty_member
-  `{:.f}`         => :missing_precision
-  `{:{fill}>8}`   => :misplaced_nesting
-  `{:8{kind}}`    => :misplaced_nesting
-  `{:{a:{b}}}`    => :misplaced_nesting
-  `{:.2d}`        => :contradictory_options
-  `{:+s}`         => :contradictory_options
-  `{!r:d}`        => :contradictory_options
-  `{:,x}`         => :contradictory_options
-  `{2147483648}`  => :number_too_large
-  `{0} {}`        => :mixed_numbering
-  `{} {0.a}`      => :mixed_numbering
-  `{0:{}}`        => :mixed_numbering
-  `{:.{0}}`       => :mixed_numbering
-  `{a:d} {a:s}`   => :incompatible_types(:name("a"), integer, :text)
-  `{0:s} {1:{0}}` => :incompatible_types(:position(0), :text, integer)
+  `{`, :brace             => :unfinished
+  `{0:{1}`, :brace        => :unfinished
+  `{a[0}`, :brace         => :unfinished
+  `a}b`, :brace           => :unmatched_brace
+  `{a{b}}`, :brace        => :unexpected('{')
+  `{!x}`, :brace          => :unexpected('x')
+  `{a[0]b}`, :brace       => :unexpected('b')
+  `{:dd}`, :brace         => :unexpected('d')
+  `{:i}`, :brace          => :unknown_conversion('i')
+  `{:%Y-%m}`, :brace      => :unexpected('Y')
+  `{a.}`, :brace          => :empty_member
+  `{a[]}`, :brace         => :empty_member
+  `{:.f}`, :brace         => :missing_precision
+  `{:{fill}>8}`, :brace   => :misplaced_nesting
+  `{:8{kind}}`, :brace    => :misplaced_nesting
+  `{:{a:{b}}}`, :brace    => :misplaced_nesting
+  `{:.2d}`, :brace        => :contradictory_options
+  `{:+s}`, :brace         => :contradictory_options
+  `{!r:d}`, :brace        => :contradictory_options
+  `{:,x}`, :brace         => :contradictory_options
+  `{2147483648}`, :brace  => :number_too_large
+  `{0} {}`, :brace        => :mixed_numbering
+  `{} {0.a}`, :brace      => :mixed_numbering
+  `{0:{}}`, :brace        => :mixed_numbering
+  `{:.{0}}`, :brace       => :mixed_numbering
+  `{a:d} {a:s}`, :brace   => :incompatible_types(:name("a"), integer, :text)
+  `{0:s} {1:{0}}`, :brace => :incompatible_types(:position(0), :text, integer)
 }
 
 test "a nested placeholder may have the options d, or an empty colon" {
-  expect problem(`{0:{1:d}}`) is none
-  expect types(`{:.{:d}f}`) == [(:position(1), integer), (:position(0), :number)]
+  expect problem(`{0:{1:d}}`, :brace) is none
+  expect types(`{:.{:d}f}`, :brace) == [(:position(1), integer), (:position(0), :number)]
   expect parse(`{:.{:d}f}`, :brace).to_percent().source == "%1$.*2$f"
   expect parse(`{0:>{1:}s}`, :brace).to_percent().source == "%1$*2$s"
 
@@ -128,7 +113,7 @@ test "a nested placeholder can't have other options, or a coercion" {
 
 test "a name or a key that Python can't read is refused" {
   source = each(`{99999999999999999999x}`, `{a[99999999999999999999]}`, `{0:{a[}]}}`, `{0:{a[{]}}`)
-  expect problem(source) is not none
+  expect problem(source, :brace) is not none
 }
 
 test "an error quotes the whole placeholder" {
@@ -149,25 +134,25 @@ test "the digits of Unicode 14 make numbers, and other numerals make names" {
   }
 
   expect count == 660
-  expect only(`{²}`).argument == :name("²")
+  expect only(`{²}`, :brace).argument == :name("²")
 }
 
 test "a digit that's newer than Python 3.11 isn't a digit" {
   kawi_zero = "\{\u{11F50}}"
-  expect types(kawi_zero) == [(:name("\u{11F50}"), :anything)]
+  expect types(kawi_zero, :brace) == [(:name("\u{11F50}"), :anything)]
   expect not parse(kawi_zero, :brace).can_stand_in_for(parse(`{0}`, :brace))
   expect parse("\{:\u{11F55}}", :brace) fails ParseError { offset: 0, .. }
 }
 
 test "a digit that Python 3.11 knows reads a position" {
   arabic_zero = "\{\u{660}}"
-  expect types(arabic_zero) == [(:position(0), :anything)]
+  expect types(arabic_zero, :brace) == [(:position(0), :anything)]
   expect parse(arabic_zero, :brace).can_stand_in_for(parse(`{0}`, :brace))
 }
 
 test "an index is the same member however it's spelled" {
-  expect problem(`{0[1]:d} {0[01]:s}`)
+  expect problem(`{0[1]:d} {0[01]:s}`, :brace)
     == :incompatible_types(:member(:position(0), "[1]"), integer, :text)
-  expect only(`{a[00][٠١٠][01x].02[99999999999]}`).argument
+  expect only(`{a[00][٠١٠][01x].02[99999999999]}`, :brace).argument
     == :member(:name("a"), "[0][10][01x].02[99999999999]")
 }

@@ -1,6 +1,28 @@
 // What the tests of several files share. Each helper is told the styles that it works in.
 
-import ./fmtcheck { Feature, Format, Mismatch, Style, TranslationError, parse }
+import ./fmtcheck {
+  Argument, Feature, Format, Mismatch, Placeholder, Problem, Style, TranslationError, Type, parse,
+}
+
+// Returns the placeholder that's all of the string.
+pub fn only(source: Str, style: Style) -> Placeholder {
+  [:placeholder(placeholder)] = parse(source, style).pieces else panic("expected one placeholder")
+  placeholder
+}
+
+pub fn type_for(source: Str, style: Style) -> Type { only(source, style).expects }
+
+pub fn types(source: Str, style: Style) -> List<(Argument, Type)> {
+  parse(source, style).arguments.map((argument, expected) => (argument, expected))
+}
+
+// Returns what the error quotes, its offset and its problem.
+pub fn parse_error(source: Str, style: Style) -> (Text, Int, Problem)? {
+  _ = parse(source, style) catch error { return (error.placeholder, error.offset, error.problem) }
+  none
+}
+
+pub fn problem(source: Str, style: Style) -> Problem? { (try parse_error(source, style)).2 }
 
 pub fn mismatches(
   stand_in: Str,

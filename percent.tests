@@ -1,22 +1,10 @@
 import ./errors { ParseError }
 import ./fmtcheck { parse }
-import ./syntax { Argument, Piece }
-
-fn only(source: Str) -> Placeholder {
-  [:placeholder(placeholder)] =
-    parse(source, :percent).pieces else panic("expected one placeholder")
-  placeholder
-}
-
-fn problem(source: Str) -> Problem? {
-  _ = parse(source, :percent) catch error { return error.problem }
-  none
-}
-
-fn expected_type(source: Str) -> Type { only(source).expects }
+import ./helpers { only, parse_error, problem, type_for, types }
+import ./syntax { Piece }
 
 test "every part of a placeholder is read" {
-  expect only("%2$-8.3f") == Placeholder {
+  expect only("%2$-8.3f", :percent) == Placeholder {
     source: "%2$-8.3f",
     offset: 0,
     argument: :position(1),
@@ -27,21 +15,21 @@ test "every part of a placeholder is read" {
     conversion: :fixed,
   }
 
-  expect only("%0 +#'lld").flags
+  expect only("%0 +#'lld", :percent).flags
     == Flags { sign: :plus, is_alternate: true, pads_with_zeros: true, grouping: :locale }
-  expect only("%lld").length == :long_long
-  expect only("%05d").width == :fixed(5)
-  expect only("%.f").precision == :fixed(0)
-  expect only("%(a(b)é)r").argument == :name("a(b)é")
-  expect only("%(a)a").coercion == :ascii
+  expect only("%lld", :percent).length == :long_long
+  expect only("%05d", :percent).width == :fixed(5)
+  expect only("%.f", :percent).precision == :fixed(0)
+  expect only("%(a(b)é)r", :percent).argument == :name("a(b)é")
+  expect only("%(a)a", :percent).coercion == :ascii
 }
 
 test "a width and a precision come before their value" {
-  starred = only("%*.*f")
+  starred = only("%*.*f", :percent)
   expect starred.width == :from_argument(:position(0))
   expect starred.precision == :from_argument(:position(1))
   expect starred.argument == :position(2)
-  expect only("%1$*3$d").width == :from_argument(:position(2))
+  expect only("%1$*3$d", :percent).width == :from_argument(:position(2))
 }
 
 test "literal text is unescaped" {
@@ -51,62 +39,62 @@ test "literal text is unescaped" {
     and found.offset == 4
 }
 
-test expected_type {
-  "%i"      => :integer(:int)
-  "%hhx"    => :integer(:int)
-  "%lu"     => :integer(:long)
-  "%llo"    => :integer(:long_long)
-  "%jd"     => :integer(:intmax_t)
-  "%zu"     => :integer(:size_t)
-  "%td"     => :integer(:ptrdiff_t)
-  "%lf"     => :float(:double)
-  "%A"      => :float(:double)
-  "%Lg"     => :float(:long_double)
-  "%c"      => :character(:int)
-  "%lc"     => :wide_character
-  "%C"      => :wide_character
-  "%s"      => :text
-  "%ls"     => :wide_text
-  "%S"      => :wide_text
-  "%p"      => :pointer
-  "%n"      => :counter(:int)
-  "%hn"     => :counter(:short)
-  "%(a)s"   => :anything
-  "%(a)ld"  => :finite_number
-  "%(a)x"   => :integer(:any_size)
-  "%(a).2f" => :number
-  "%(a)c"   => :character_or_code
+test type_for {
+  "%i", :percent      => :integer(:int)
+  "%hhx", :percent    => :integer(:int)
+  "%lu", :percent     => :integer(:long)
+  "%llo", :percent    => :integer(:long_long)
+  "%jd", :percent     => :integer(:intmax_t)
+  "%zu", :percent     => :integer(:size_t)
+  "%td", :percent     => :integer(:ptrdiff_t)
+  "%lf", :percent     => :float(:double)
+  "%A", :percent      => :float(:double)
+  "%Lg", :percent     => :float(:long_double)
+  "%c", :percent      => :character(:int)
+  "%lc", :percent     => :wide_character
+  "%C", :percent      => :wide_character
+  "%s", :percent      => :text
+  "%ls", :percent     => :wide_text
+  "%S", :percent      => :wide_text
+  "%p", :percent      => :pointer
+  "%n", :percent      => :counter(:int)
+  "%hn", :percent     => :counter(:short)
+  "%(a)s", :percent   => :anything
+  "%(a)ld", :percent  => :finite_number
+  "%(a)x", :percent   => :integer(:any_size)
+  "%(a).2f", :percent => :number
+  "%(a)c", :percent   => :character_or_code
 }
 
 test problem {
-  "100%"                    => :unfinished
-  "%1$-5."                  => :unfinished
-  "%(a"                     => :unfinished
-  "%é"                      => :unknown_conversion('é')
-  "%5%"                     => :unknown_conversion('%')
-  "%r"                      => :unknown_conversion('r')
-  "%(a)p"                   => :unknown_conversion('p')
-  "%Ld"                     => :misplaced_length
-  "%hs"                     => :misplaced_length
-  "%lS"                     => :misplaced_length
-  "%(a)lld"                 => :misplaced_length
-  "%2147483647d"            => none
-  "%2147483648d"            => :number_too_large
-  "%99999999999999999999$d" => :number_too_large
-  "%0$d"                    => :position_zero
-  "%1$d %d"                 => :mixed_numbering
-  "%d %2$d"                 => :mixed_numbering
-  "%1$*d"                   => :mixed_numbering
-  "%.*1$f"                  => :mixed_numbering
-  "%1$d%%"                  => none
-  "%(a)d %d"                => :mixed_naming
-  "%(a)*d"                  => :mixed_naming
+  "100%", :percent                    => :unfinished
+  "%1$-5.", :percent                  => :unfinished
+  "%(a", :percent                     => :unfinished
+  "%é", :percent                      => :unknown_conversion('é')
+  "%5%", :percent                     => :unknown_conversion('%')
+  "%r", :percent                      => :unknown_conversion('r')
+  "%(a)p", :percent                   => :unknown_conversion('p')
+  "%Ld", :percent                     => :misplaced_length
+  "%hs", :percent                     => :misplaced_length
+  "%lS", :percent                     => :misplaced_length
+  "%(a)lld", :percent                 => :misplaced_length
+  "%2147483647d", :percent            => none
+  "%2147483648d", :percent            => :number_too_large
+  "%99999999999999999999$d", :percent => :number_too_large
+  "%0$d", :percent                    => :position_zero
+  "%1$d %d", :percent                 => :mixed_numbering
+  "%d %2$d", :percent                 => :mixed_numbering
+  "%1$*d", :percent                   => :mixed_numbering
+  "%.*1$f", :percent                  => :mixed_numbering
+  "%1$d%%", :percent                  => none
+  "%(a)d %d", :percent                => :mixed_naming
+  "%(a)*d", :percent                  => :mixed_naming
 }
 
 test "printf never reaches a placeholder that follows a NUL" {
   // It would see only "%2$s", and take the float for the text.
-  expect problem("%2$s\0%1$f") == :after_nul
-  expect problem(each("%s\0text", "%(a)s\0%(b)s")) is none
+  expect problem("%2$s\0%1$f", :percent) == :after_nul
+  expect problem(each("%s\0text", "%(a)s\0%(b)s"), :percent) is none
 }
 
 test "an error names its placeholder" {
@@ -115,18 +103,14 @@ test "an error names its placeholder" {
   expect "{error}" == `"%-4s" at byte 9 mixes numbered and automatically numbered arguments`
 }
 
-fn percent_arguments(source: Str) -> List<(Argument, Type)> {
-  parse(source, :percent).arguments.map((argument, expected) => (copy argument, expected))
-}
-
 const int = Type.integer(:int)
 
-test percent_arguments {
-  "%s: %m (%d)"     => [(:position(0), :text), (:position(1), int)]
-  "%2$s: %m (%1$d)" => [(:position(1), :text), (:position(0), int)]
-  "%m%*d%m"         => [(:position(0), int), (:position(1), int)]
-  "%m"              => []
-  "%m, %m"          => []
+test types {
+  "%s: %m (%d)", :percent     => [(:position(0), :text), (:position(1), int)]
+  "%2$s: %m (%1$d)", :percent => [(:position(1), :text), (:position(0), int)]
+  "%m%*d%m", :percent         => [(:position(0), int), (:position(1), int)]
+  "%m", :percent              => []
+  "%m, %m", :percent          => []
 }
 
 fn percent_pieces(source: Str) -> List<Piece> { parse(source, :percent).pieces }
@@ -153,39 +137,21 @@ test "only a bare %m is accepted" {
     == "has a position, a flag, a width, a precision or a length, and %m takes none"
 }
 
-fn percent_error(source: Str) -> (Text, Int, Problem)? {
-  _ = parse(source, :percent) catch error {
-    return (error.placeholder, error.offset, error.problem)
-  }
-
-  none
-}
-
-test percent_error {
-  "%1$s %m %s"  => ("%s", 8, :mixed_numbering)
-  "%(a)s: %m"   => ("%m", 7, :unknown_conversion('m'))
-  "%m %m %(a)s" => ("%m", 0, :unknown_conversion('m'))
-  "%(a)m"       => ("%(a)m", 0, :unknown_conversion('m'))
-  "%m\0%m"      => ("%m", 3, :after_nul)
-  "%(a)s\0%m"   => ("%m", 6, :after_nul)
-}
-
-fn operator_types(source: Str) -> List<Type> { parse(source, :operator).arguments.values() }
-
-fn operator_error(source: Str) -> (Text, Int, Problem)? {
-  _ = parse(source, :operator) catch error {
-    return (error.placeholder, error.offset, error.problem)
-  }
-
-  none
+test parse_error {
+  "%1$s %m %s", :percent  => ("%s", 8, :mixed_numbering)
+  "%(a)s: %m", :percent   => ("%m", 7, :unknown_conversion('m'))
+  "%m %m %(a)s", :percent => ("%m", 0, :unknown_conversion('m'))
+  "%(a)m", :percent       => ("%(a)m", 0, :unknown_conversion('m'))
+  "%m\0%m", :percent      => ("%m", 3, :after_nul)
+  "%(a)s\0%m", :percent   => ("%m", 6, :after_nul)
 }
 
 const integer = Type.integer(:any_size)
 
-test operator_types {
-  "%-10s %r %*.*f %ld%%" => [:anything, :anything, integer, integer, :number, :finite_number]
-  "%a %hx %Lu %c"        => [:anything, integer, :finite_number, :character_or_code]
-  "%(n)s %(n)x"          => [integer]
+test types {
+  "%-10s %r %*.*f %ld%%", :operator => [(:position(0), :anything), (:position(1), :anything), (:position(2), integer), (:position(3), integer), (:position(4), :number), (:position(5), :finite_number)]
+  "%a %hx %Lu %c", :operator        => [(:position(0), :anything), (:position(1), integer), (:position(2), :finite_number), (:position(3), :character_or_code)]
+  "%(n)s %(n)x", :operator          => [(:name("n"), integer)]
 }
 
 test "operator style takes a width, a precision and a value in that order" {
@@ -202,19 +168,19 @@ test "a NUL is ordinary text in operator style" {
   expect parse("\0%s", :operator).arguments.get(:position(0)) == :anything
 }
 
-test operator_error {
-  "a %2$s"       => ("%2$s", 2, :numbered_position)
-  "%0$s"         => ("%0$", 0, :numbered_position)
-  "%s %.*1$f"    => ("%.*1$f", 3, :numbered_position)
-  "%(a)s %s"     => ("%s", 6, :mixed_naming)
-  "%s %(a)s"     => ("%(a)s", 3, :mixed_naming)
-  "%(a)*d"       => ("%(a)*d", 0, :mixed_naming)
-  "%'d"          => ("%'d", 0, :unexpected('\''))
-  "%lld"         => ("%lld", 0, :misplaced_length)
-  "%p"           => ("%p", 0, :unknown_conversion('p'))
-  "a %m"         => ("%m", 2, :unknown_conversion('m'))
-  "%5%"          => ("%5%", 0, :unknown_conversion('%'))
-  "100%"         => ("%", 3, :unfinished)
-  "%2147483647d" => none
-  "%2147483648d" => ("%2147483648", 0, :number_too_large)
+test parse_error {
+  "a %2$s", :operator       => ("%2$s", 2, :numbered_position)
+  "%0$s", :operator         => ("%0$", 0, :numbered_position)
+  "%s %.*1$f", :operator    => ("%.*1$f", 3, :numbered_position)
+  "%(a)s %s", :operator     => ("%s", 6, :mixed_naming)
+  "%s %(a)s", :operator     => ("%(a)s", 3, :mixed_naming)
+  "%(a)*d", :operator       => ("%(a)*d", 0, :mixed_naming)
+  "%'d", :operator          => ("%'d", 0, :unexpected('\''))
+  "%lld", :operator         => ("%lld", 0, :misplaced_length)
+  "%p", :operator           => ("%p", 0, :unknown_conversion('p'))
+  "a %m", :operator         => ("%m", 2, :unknown_conversion('m'))
+  "%5%", :operator          => ("%5%", 0, :unknown_conversion('%'))
+  "100%", :operator         => ("%", 3, :unfinished)
+  "%2147483647d", :operator => none
+  "%2147483648d", :operator => ("%2147483648", 0, :number_too_large)
 }
