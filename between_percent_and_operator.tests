@@ -1,59 +1,45 @@
 import ./errors { TranslationError }
 import ./fmtcheck { parse }
+import ./helpers { refused, translated }
 
-fn to_operator(source: Str) -> Text { parse(source, :percent).to_operator().source }
-
-fn to_percent(source: Str) -> Text {
-  parse(source, :operator).to_percent(assume_text: true, assume_integers: true).source
+test translated {
+  "%1$s: %2$lld", :percent, :operator        => "%s: %d"
+  "%3$-*1$.*2$lf 100%%", :percent, :operator => "%-*.*f 100%%"
+  "%+zu % x %+i", :percent, :operator        => "%d %x %+d"
+  "%8.3d %+04.3d", :percent, :operator       => "%8.3d %+04.3d"
 }
 
-fn refused_for_operator(source: Str) -> Feature? {
-  _ = to_operator(source) catch TranslationError(error) { return error.feature }
-  none
+test refused {
+  "%p", :percent, :operator     => :conversion
+  "%a", :percent, :operator     => :conversion
+  "%hhd", :percent, :operator   => :length
+  "%#x", :percent, :operator    => :alternate_form
+  "%'d", :percent, :operator    => :grouping
+  "%.0d", :percent, :operator   => :precision
+  "%.*d", :percent, :operator   => :precision
+  "%08.3d", :percent, :operator => :precision
 }
 
-fn refused_for_percent(source: Str) -> Feature? {
-  _ = to_percent(source) catch TranslationError(error) { return error.feature }
-  none
+// Text and integers are assumed in these two tables.
+test translated {
+  "%s: %d", :operator, :percent, true            => "%s: %d"
+  "%*.*Lf %ld %hu", :operator, :percent, true    => "%*.*f %d %d"
+  "%05s %#d %+.2c %%", :operator, :percent, true => "%5s %d %c %%"
 }
 
-test to_operator {
-  "%1$s: %2$lld"        => "%s: %d"
-  "%3$-*1$.*2$lf 100%%" => "%-*.*f 100%%"
-  "%+zu % x %+i"        => "%d %x %+d"
-  "%8.3d %+04.3d"       => "%8.3d %+04.3d"
-}
-
-test refused_for_operator {
-  "%p"     => :conversion
-  "%a"     => :conversion
-  "%hhd"   => :length
-  "%#x"    => :alternate_form
-  "%'d"    => :grouping
-  "%.0d"   => :precision
-  "%.*d"   => :precision
-  "%08.3d" => :precision
-}
-
-test to_percent {
-  "%s: %d"            => "%s: %d"
-  "%*.*Lf %ld %hu"    => "%*.*f %d %d"
-  "%05s %#d %+.2c %%" => "%5s %d %c %%"
-}
-
-test refused_for_percent {
-  "%a"        => :coercion
-  "%+x"       => :sign
-  "%#o"       => :alternate_form
-  "%08.3d"    => :precision
-  "%.*c"      => :precision
-  "\0%f"      => :after_nul
-  "%05s %%\0" => :nul
+test refused {
+  "%a", :operator, :percent, true        => :coercion
+  "%+x", :operator, :percent, true       => :sign
+  "%#o", :operator, :percent, true       => :alternate_form
+  "%08.3d", :operator, :percent, true    => :precision
+  "%.*c", :operator, :percent, true      => :precision
+  "\0%f", :operator, :percent, true      => :after_nul
+  "%05s %%\0", :operator, :percent, true => :nul
 }
 
 test "a string with names stays as it is, with no assumption" {
   source = "%(0)05r %(a.b)ld\0%(n).0x %%"
-  expect to_operator(source) == source
+  expect translated(source, :percent, :operator) == source
   expect parse(source, :operator).to_percent().source == source
 }
 

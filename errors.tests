@@ -1,14 +1,11 @@
 import ./fmtcheck { parse }
+import ./helpers { in_style }
 import ./syntax { Style }
 
 // Returns the words for why a string can't be read, or else translated with no assumption.
 fn reason(source: Str, style: Style, target: Style) -> Text? {
   format = parse(source, style) catch error { return "{error.problem}" }
-  _ = match target {
-    :percent => format.to_percent()
-    :brace => format.to_brace()
-    :operator => format.to_operator()
-  } catch error {
+  _ = in_style(format, target, assume_text: false, assume_integers: false) catch error {
     return "{error.feature}"
   }
 

@@ -1,61 +1,55 @@
 import ./errors { TranslationError }
 import ./fmtcheck { parse }
-
-fn translated(source: Str) -> Text { parse(source, :percent).to_brace().source }
-
-fn refused(source: Str) -> Feature? {
-  _ = parse(source, :percent).to_brace() catch TranslationError(error) { return error.feature }
-  none
-}
+import ./helpers { refused, translated }
 
 test translated {
-  `{%d%%}`                       => `{{{:d}%}}`
-  "%s %%m"                       => `{:s} %m`
-  "%2$-8.3f"                     => `{1:<8.3f}`
-  "%1$s %2$i"                    => `{0:s} {1:d}`
-  "%10s|%-10.2s|%3c"             => `{:>10s}|{:<10.2s}|{:>3c}`
-  "%+08ld % #.0e"                => `{:+08d} {: #.0e}`
-  "%-05d %-d %0d"                => `{:<5d} {:d} {:d}`
-  "%+zu %+s"                     => `{:d} {:s}`
-  "%s %0*.*f"                    => `{0:s} {3:0{1}.{2}f}`
-  "%.2x %2.2u %+.3d"             => `{:02x} {:02d} {:+04d}`
-  "%.1d"                         => `{:01d}`
-  "%'12d"                        => `{:12n}`
-  "%(name)s %(name)r %(name)10s" => `{name} {name!r} {name!s:>10}`
-  "%(n)+#x %(n)05.1f %(n)+#.2o"  => `{n:+#x} {n:05.1f} {n:+#05o}`
+  `{%d%%}`, :percent, :brace                       => `{{{:d}%}}`
+  "%s %%m", :percent, :brace                       => `{:s} %m`
+  "%2$-8.3f", :percent, :brace                     => `{1:<8.3f}`
+  "%1$s %2$i", :percent, :brace                    => `{0:s} {1:d}`
+  "%10s|%-10.2s|%3c", :percent, :brace             => `{:>10s}|{:<10.2s}|{:>3c}`
+  "%+08ld % #.0e", :percent, :brace                => `{:+08d} {: #.0e}`
+  "%-05d %-d %0d", :percent, :brace                => `{:<5d} {:d} {:d}`
+  "%+zu %+s", :percent, :brace                     => `{:d} {:s}`
+  "%s %0*.*f", :percent, :brace                    => `{0:s} {3:0{1}.{2}f}`
+  "%.2x %2.2u %+.3d", :percent, :brace             => `{:02x} {:02d} {:+04d}`
+  "%.1d", :percent, :brace                         => `{:01d}`
+  "%'12d", :percent, :brace                        => `{:12n}`
+  "%(name)s %(name)r %(name)10s", :percent, :brace => `{name} {name!r} {name!s:>10}`
+  "%(n)+#x %(n)05.1f %(n)+#.2o", :percent, :brace  => `{n:+#x} {n:05.1f} {n:+#05o}`
 }
 
 test refused {
-  "%p"                        => :conversion
-  "%n"                        => :conversion
-  "%a"                        => :conversion
-  "%hhd"                      => :length
-  "%Lf"                       => :length
-  "%S"                        => :length
-  "%.3d"                      => :precision
-  "%.0x"                      => :precision
-  "%8.2x"                     => :precision
-  "%.*x"                      => :precision
-  "%+.2147483647d"            => :precision
-  "%.2c"                      => :precision
-  "%#x"                       => :alternate_form
-  "%#o"                       => :alternate_form
-  "%'.2f"                     => :grouping
-  "%'08d"                     => :grouping
-  "%05s"                      => :fill
-  "%(0)s"                     => :name
-  "%(a.b)s"                   => :name
-  "%(99999999999999999999x)s" => :name
-  "%()s"                      => :name
+  "%p", :percent, :brace                        => :conversion
+  "%n", :percent, :brace                        => :conversion
+  "%a", :percent, :brace                        => :conversion
+  "%hhd", :percent, :brace                      => :length
+  "%Lf", :percent, :brace                       => :length
+  "%S", :percent, :brace                        => :length
+  "%.3d", :percent, :brace                      => :precision
+  "%.0x", :percent, :brace                      => :precision
+  "%8.2x", :percent, :brace                     => :precision
+  "%.*x", :percent, :brace                      => :precision
+  "%+.2147483647d", :percent, :brace            => :precision
+  "%.2c", :percent, :brace                      => :precision
+  "%#x", :percent, :brace                       => :alternate_form
+  "%#o", :percent, :brace                       => :alternate_form
+  "%'.2f", :percent, :brace                     => :grouping
+  "%'08d", :percent, :brace                     => :grouping
+  "%05s", :percent, :brace                      => :fill
+  "%(0)s", :percent, :brace                     => :name
+  "%(a.b)s", :percent, :brace                   => :name
+  "%(99999999999999999999x)s", :percent, :brace => :name
+  "%()s", :percent, :brace                      => :name
 }
 
 test "a translation can't refuse the float or the character that Python's % takes" {
   // The first is from Python's logging, where msecs is a float.
-  expect refused(each("%(msecs)03d", "%(initial)c")) == :non_integer
+  expect refused(each("%(msecs)03d", "%(initial)c"), :percent, :brace) == :non_integer
 }
 
 test "they're translated once the argument is known or said to be an integer" {
-  expect translated("%(n)d %(n)x %(c)c %(c)d") == `{n:d} {n:x} {c:c} {c:d}`
+  expect translated("%(n)d %(n)x %(c)c %(c)d", :percent, :brace) == `{n:d} {n:x} {c:c} {c:d}`
   expect parse("%(n)03d %(c)c", :percent).to_brace(assume_integers: true).source == `{n:03d} {c:c}`
 }
 
@@ -80,13 +74,11 @@ test "a string that's in brace style already is left as it is" {
   expect parse(`{:*^9}`, :brace).to_brace().source == `{:*^9}`
 }
 
-fn from_operator(source: Str) -> Text { parse(source, :operator).to_brace().source }
-
-test from_operator {
-  "%s is %r, %5s, %#x" => `{} is {!r}, {!s:>5}, {:#x}`
-  `%+o %05a %Lf {%%}`  => `{:+o} {!a:>5} {:f} {{%}}`
-  "%s %-*.*s %0*x"     => `{0} {3!s:<{1}.{2}} {5:0{4}x}`
-  "%(a)s %(b).1f"      => `{a} {b:.1f}`
+test translated {
+  "%s is %r, %5s, %#x", :operator, :brace => `{} is {!r}, {!s:>5}, {:#x}`
+  `%+o %05a %Lf {%%}`, :operator, :brace  => `{:+o} {!a:>5} {:f} {{%}}`
+  "%s %-*.*s %0*x", :operator, :brace     => `{0} {3!s:<{1}.{2}} {5:0{4}x}`
+  "%(a)s %(b).1f", :operator, :brace      => `{a} {b:.1f}`
 }
 
 test "the operator's %d and %c are translated only if they're said to take integers" {
