@@ -1,5 +1,5 @@
 import ./fmtcheck { parse }
-import ./helpers { in_style }
+import ./helpers { in_style, joined }
 import ./syntax { Style }
 
 // Returns the words for why a string can't be read, or else translated with no assumption.
@@ -24,4 +24,31 @@ test reason {
   `{0.real}`, :brace, :operator => "the other style can't read an attribute or a key"
   `{0} {a}`, :brace, :operator  => "the other style can't have both named and positional arguments"
   `{a:{b}d}`, :brace, :operator => "the other style can't have both names and a width or precision argument"
+}
+
+fn check_words(words: Str, involved: [Style]) {
+  for style in Style.all {
+    expect involved.has(style) or not words.contains("{style.name} style")
+  }
+
+  expect involved.has(:percent) or not words.contains("printf")
+}
+
+fn check_errors(source: Str, style: Style) {
+  format = parse(source, style) catch error {
+    check_words("{error.problem}", [style])
+    return
+  }
+
+  for other in Style.all {
+    _ = in_style(format, other, assume_text: false, assume_integers: false) catch error {
+      check_words("{error.feature}", [style, other])
+    }
+  }
+}
+
+test "an error names no style that has no part in it" (picks: List<u8>, style: Style) {
+  for end in 0..=picks.size {
+    for size in 1..=min(end, 5) { check_errors(joined(picks[end - size..end]), style) }
+  }
 }

@@ -55,3 +55,65 @@ pub fn refused(source: Str, style: Style, target: Style, assumes: Bool = false) 
 
   none
 }
+
+// Random text seldom parses, so generated tests join fragments that mean something to one style or
+// more.
+const fragments: List<Text> = [
+  "%",
+  "%%",
+  "%d",
+  "%s",
+  "%m",
+  "m",
+  "%1$",
+  "%2$",
+  "%(a)",
+  "%(",
+  ")",
+  "*",
+  "*1$",
+  ".",
+  "-",
+  "+",
+  "#",
+  "0",
+  "1",
+  "8",
+  "'",
+  "l",
+  "hh",
+  "d",
+  "s",
+  "f",
+  "x",
+  "c",
+  "r",
+  "a",
+  "é",
+  "\0",
+  " ",
+  `{`,
+  `}`,
+  `{{`,
+  `}}`,
+  `{}`,
+  `{:`,
+  `{0:`,
+  `{1:`,
+  `{a:`,
+  `{a}`,
+  `d}`,
+  `s}`,
+  `f}`,
+  "!",
+  ":",
+  "<",
+  ">",
+  "=",
+  "[",
+  "]",
+]
+
+pub fn joined(picks: [u8]) -> Text {
+  picks.map(pick => fragments[Int(pick) % fragments.size]).join("")
+}

@@ -1,4 +1,4 @@
-import ./helpers { refused, translated }
+import ./helpers { in_style, joined, refused, translated }
 
 test "a 0 that pads nothing is dropped, but text that it pads is refused" {
   expect translated("%0s", :percent, :brace) == `{:s}`
@@ -23,6 +23,50 @@ test "in hexadecimal, a sign or a length modifier is blamed before a #" {
   expect refused("%#hhx", :percent, target) == :length
 }
 
+test "a huge width is still read and translated" {
+  expect parse("%2000000000d", :percent).to_brace().source == `{:2000000000d}`
+}
+
+// Returns the translation, or else what its refusal quotes, and where.
+fn outcome(source: Str, style: Style, target: Style) -> Text {
+  translated(source, style, target) catch TranslationError(error) {
+    "refused for {error.placeholder} at {error.offset}"
+  }
+}
+
+// `printf` stops at a NUL, and Python prints it.
+test outcome {
+  "\{:s}\0", :brace, :percent   => "refused for \0 at 4"
+  "\{:s}\0", :brace, :operator  => "%s\0"
+  "é\0b\0", :operator, :percent => "refused for \0 at 2"
+  "é\0b\0", :operator, :brace   => "é\0b\0"
+  "%s\0z", :percent, :brace     => "refused for \0 at 2"
+  "%s\0z", :percent, :operator  => "refused for \0 at 2"
+  "%s\0z", :percent, :percent   => "%s\0z"
+  "%%%s%%\0", :percent, :brace  => "refused for \0 at 6"
+  "\{a}\0b", :brace, :percent   => "%(a)s\0b"
+  "%(a)s\0b", :percent, :brace  => "\{a}\0b"
+}
+
+test "a refusal says why a NUL can't be translated" {
+  error = TranslationError { placeholder: "\0", offset: 4, feature: :nul }
+  expect parse("\{:s}\0", :brace).to_percent() fails error
+  expect "{error.feature}"
+    == "printf stops at a NUL, but the other style prints it and what follows"
+}
+
+test "a string with a NUL and another fault is refused for the other" {
+  expect outcome("a\0\{:d}", :brace, :percent) == `refused for {:d} at 2`
+  expect outcome("%p\0", :percent, each(Style.brace, Style.operator)) == "refused for %p at 0"
+  expect outcome("%m\0", :percent, each(Style.brace, Style.operator)) == "refused for %m at 0"
+  expect outcome("%2$s%1$s\0", :percent, :operator) == "refused for %2$s at 0"
+}
+
+test "a NUL that's a placeholder's fill isn't literal text" {
+  expect outcome("\{:\0<s}!", :brace, :percent) == "%s!"
+  expect outcome("\{:\0<s}!\0", :brace, :percent) == "refused for \0 at 7"
+}
+
 test "a placeholder that follows a NUL is refused for that first, and only for printf" {
   (operator, brace) = ("\0%r", "\0\{!r}")
   expect parse(operator, :operator).to_percent() fails TranslationError {
@@ -39,4 +83,221 @@ test "a placeholder that follows a NUL is refused for that first, and only for p
 
   expect translated(operator, :operator, :brace) == brace
   expect translated(brace, :brace, :operator) == operator
+}
+
+// Returns each literal, and the arguments that each placeholder reads for its value, width and
+// precision.
+fn outline(format: Format) -> List<Text> {
+  format.pieces.map(piece => match piece {
+    :literal(text) => "literal {text}"
+    :placeholder(placeholder) => "{placeholder.argument} {placeholder.amount_arguments()}"
+    :system_error(_) => "%m"
+  })
+}
+
+// Returns the type that README.md says to pass to `printf`, for what a brace-style original takes.
+fn type_for_printf(original: Type, assume_text: Bool) -> Type? {
+  match original {
+    :integer(:any_size) => :integer(:int)
+    :character(:any_size) => :character(:int)
+    :number | :float(:any_size) => :float(:double)
+    :text => :text
+    :anything | :text_or_number | :text_or_float if assume_text => :text
+    else => none
+  }
+}
+
+fn check_types(translation: Format, original: Format, assumes: Bool) {
+  if original.style == :percent {
+    // Brace style takes all that percent style does, apart from a negative width or precision, and
+    // what was assumed away.
+    var lost = List<Mismatch>()
+    for argument, expected in original.arguments {
+      if assumes and expected == :finite_number {
+        lost.push(:wrong_type(argument, expected, :integer(:any_size)))
+      } else if assumes and expected == :character_or_code {
+        lost.push(:wrong_type(argument, expected, :character(:any_size)))
+      }
+    }
+
+    amounts = Set.of(original.placeholders().flat_map(each => each.amount_arguments()))
+    expect translation.mismatches_with(original, must_use_all: true)
+      == lost + amounts.keys().map(argument => Mismatch.may_be_negative(argument))
+  } else if original.arguments.any((argument, _) => argument is :name(_)) {
+    expect translation.can_stand_in_for(original, must_use_all: true)
+  } else {
+    expect translation.first_gap() is none and translation.arguments.size == original.arguments.size
+    for argument, expected in original.arguments {
+      expect translation.arguments.get(argument) is some(needed)
+        and needed == type_for_printf(expected, assumes)
+    }
+  }
+}
+
+// In percent style, the rest of the string only matters to a placeholder's fault if it shows that
+// the argument is an integer.
+fn first_refused_alone(format: Format, assume_integers: Bool) -> TranslationError? {
+  for placeholder in format.placeholders() {
+    is_integer = assume_integers
+      or format.arguments.get(placeholder.argument) is some(:integer(_) | :character(_))
+    _ = parse(placeholder.source, :percent).to_brace(is_integer) catch TranslationError(error) {
+      return TranslationError { ..error, offset: placeholder.offset }
+    }
+  }
+
+  none
+}
+
+// Returns the refusal for the first NUL outside any placeholder, unless the string has names.
+fn nul_refusal(format: Format) -> TranslationError? {
+  if format.arguments.any((argument, _) => argument is :name(_)) { return none }
+  placeholders = format.placeholders()
+  for offset, byte in format.source.bytes {
+    if byte == 0 and not placeholders.any(each => 0 <= offset - each.offset < each.source.size) {
+      return TranslationError { placeholder: "\0", offset, feature: :nul }
+    }
+  }
+
+  none
+}
+
+fn check_blame(error: TranslationError, format: Format, target: Style) {
+  if error.feature == :nul {
+    expect (format.style == :percent or target == :percent) and error == nul_refusal(format)
+  } else {
+    expect format.placeholders()
+      .any(each => each.source == error.placeholder and each.offset == error.offset)
+  }
+}
+
+// One of the two styles is the operator's.
+fn check_operator_translation(
+  format: Format,
+  style: Style,
+  assume_text: Bool,
+  assume_integers: Bool,
+) {
+  translation = in_style(format, style, assume_text, assume_integers) catch error {
+    check_blame(error, format, style)
+
+    // Nothing is refused that could have gone by way of brace style.
+    in_brace = format.to_brace(assume_integers) catch _ { return }
+    expect in_style(in_brace, style, assume_text, assume_integers) fails TranslationError { .. }
+    return
+  }
+
+  expect translation.style == style
+
+  // Brace style has no need to read the precision that the operator ignores in "%.*c".
+  drops_precision = style == :brace
+    and format.placeholders()
+      .any(each => each.conversion == :character and each.precision is some(:from_argument(_)))
+  expect drops_precision or outline(translation) == outline(format)
+  expect translation.position_count() == format.position_count()
+  if style == :operator {
+    expect translation.can_stand_in_for(format, must_use_all: true)
+  }
+}
+
+fn check_translation(source: Str, style: Style, assumes: Bool) {
+  format = parse(source, style) catch _ { return }
+  if format.pieces.first_where(piece => piece is :system_error(_)) is some(:system_error(offset)) {
+    error = TranslationError { placeholder: "%m", offset, feature: :conversion }
+    expect format.to_brace(assumes) fails error
+    expect format.to_operator(assumes) fails error
+    return
+  }
+
+  for other in Style.all {
+    if (style == :operator) == (other == :operator) { continue }
+    for assume_integers in [false, true] {
+      check_operator_translation(format, other, assumes, assume_integers)
+    }
+  }
+
+  if style == :operator { return }
+  translation = (if style == :percent {
+    format.to_brace(assumes)
+  } else {
+    format.to_percent(assumes)
+  }) catch error {
+    check_blame(error, format, if style == :percent { :brace } else { :percent })
+    if style == :percent {
+      expect error == (first_refused_alone(format, assumes) else nul_refusal(format))
+    }
+
+    return
+  }
+
+  expect outline(translation) == outline(format)
+  check_types(translation, format, assumes)
+}
+
+test "a translation keeps the text and the arguments, or names a placeholder or a NUL" (
+  picks: List<u8>,
+  style: Style,
+  assumes: Bool,
+) {
+  for end in 0..=picks.size {
+    for size in 1..=min(end, 5) {
+      check_translation(joined(picks[end - size..end]), style, assumes)
+    }
+  }
+}
+
+// Fragments seldom make two placeholders that share an argument, so these try every pair.
+
+const brace_options: List<Str> = [
+  "",
+  "!s",
+  "!r",
+  ":5",
+  ":>5",
+  ":.3",
+  ":+",
+  ":+.3",
+  ":s",
+  ":d",
+  ":x",
+  ":c",
+  ":.1f",
+  ":e",
+  `:{1}s`,
+  `:.{0}f`,
+  `:{}d`,
+]
+
+test "a translation of two brace-style placeholders asks for the right types" {
+  (first, second) = each(("", ""), ("0", "0"), ("0", "1"), ("1", "0"), ("a", "a"), ("a", "b"))
+  assumes = each(false, true)
+  for one in brace_options {
+    for other in brace_options {
+      check_translation("\{{first}{one}} \{{second}{other}}", :brace, assumes)
+    }
+  }
+}
+
+const percent_options: List<Str> = [
+  "s", "5s", "r", "d", "ld", "zx", "c", ".1f", "*d", "*1$s", "*1$.*2$f", "'d",
+]
+
+test "a translation of two percent-style placeholders asks for the right types" {
+  (first, second) = each(("", ""), ("1$", "1$"), ("2$", "1$"), ("3$", "2$"), ("(a)", "(a)"))
+  assumes = each(false, true)
+  for one in percent_options {
+    for other in percent_options {
+      check_translation("%{first}{one} %{second}{other}", :percent, assumes)
+    }
+  }
+}
+
+test "a translation of two operator-style placeholders keeps their arguments" {
+  (first, second) = each(("", ""), ("(a)", "(a)"), ("(a)", "(b)"))
+  assumes = each(false, true)
+  options = ["s", "05s", "r", "ld", "+x", "c", ".*c", ".1f", "*d", "-*.*f", "+04.3d", ".2x"]
+  for one in options {
+    for other in options {
+      check_translation("%{first}{one} %{second}{other}", :operator, assumes)
+    }
+  }
 }
