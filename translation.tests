@@ -95,27 +95,33 @@ fn outline(format: Format) -> List<Text> {
   })
 }
 
-// Returns the type that README.md says to pass to `printf`, for what a brace-style original takes.
-fn type_for_printf(original: Type, assume_text: Bool) -> Type? {
+fn reads_a_name(format: Format) -> Bool {
+  format.arguments.any((argument, _) => argument is :name(_))
+}
+
+// Returns the type that README.md says to pass to `printf`, for what a Python original takes.
+fn type_for_printf(original: Type, assume_text: Bool, assume_integers: Bool) -> Type? {
   match original {
     :integer(:any_size) => :integer(:int)
     :character(:any_size) => :character(:int)
     :number | :float(:any_size) => :float(:double)
     :text => :text
     :anything | :text_or_number | :text_or_float if assume_text => :text
+    :finite_number if assume_integers => :integer(:int)
+    :character_or_code if assume_integers => :character(:int)
     else => none
   }
 }
 
-fn check_types(translation: Format, original: Format, assumes: Bool) {
-  if original.style == :percent {
-    // Brace style takes all that percent style does, apart from a negative width or precision, and
-    // what was assumed away.
+fn check_types(translation: Format, original: Format, assume_text: Bool, assume_integers: Bool) {
+  if translation.style == :brace {
+    // Brace style takes all that the others do, apart from a negative width or precision, and what
+    // was assumed away.
     var lost = List<Mismatch>()
     for argument, expected in original.arguments {
-      if assumes and expected == :finite_number {
+      if assume_integers and expected == :finite_number {
         lost.push(:wrong_type(argument, expected, :integer(:any_size)))
-      } else if assumes and expected == :character_or_code {
+      } else if assume_integers and expected == :character_or_code {
         lost.push(:wrong_type(argument, expected, :character(:any_size)))
       }
     }
@@ -123,24 +129,24 @@ fn check_types(translation: Format, original: Format, assumes: Bool) {
     amounts = Set.of(original.placeholders().flat_map(each => each.amount_arguments()))
     expect translation.mismatches_with(original, must_use_all: true)
       == lost + amounts.keys().map(argument => Mismatch.may_be_negative(argument))
-  } else if original.arguments.any((argument, _) => argument is :name(_)) {
+  } else if translation.style == :operator or reads_a_name(original) {
     expect translation.can_stand_in_for(original, must_use_all: true)
   } else {
     expect translation.first_gap() is none and translation.arguments.size == original.arguments.size
     for argument, expected in original.arguments {
       expect translation.arguments.get(argument) is some(needed)
-        and needed == type_for_printf(expected, assumes)
+        and needed == type_for_printf(expected, assume_text, assume_integers)
     }
   }
 }
 
-// In percent style, the rest of the string only matters to a placeholder's fault if it shows that
-// the argument is an integer.
+// On the way to brace style, the rest of the string only matters to a placeholder's fault if it
+// shows that the argument is an integer.
 fn first_refused_alone(format: Format, assume_integers: Bool) -> TranslationError? {
   for placeholder in format.placeholders() {
     is_integer = assume_integers
       or format.arguments.get(placeholder.argument) is some(:integer(_) | :character(_))
-    _ = parse(placeholder.source, :percent).to_brace(is_integer) catch TranslationError(error) {
+    _ = parse(placeholder.source, format.style).to_brace(is_integer) catch TranslationError(error) {
       return TranslationError { ..error, offset: placeholder.offset }
     }
   }
@@ -150,7 +156,7 @@ fn first_refused_alone(format: Format, assume_integers: Bool) -> TranslationErro
 
 // Returns the refusal for the first NUL outside any placeholder, unless the string has names.
 fn nul_refusal(format: Format) -> TranslationError? {
-  if format.arguments.any((argument, _) => argument is :name(_)) { return none }
+  if reads_a_name(format) { return none }
   placeholders = format.placeholders()
   for offset, byte in format.source.bytes {
     if byte == 0 and not placeholders.any(each => 0 <= offset - each.offset < each.source.size) {
@@ -170,77 +176,55 @@ fn check_blame(error: TranslationError, format: Format, target: Style) {
   }
 }
 
-// One of the two styles is the operator's.
-fn check_operator_translation(
-  format: Format,
-  style: Style,
-  assume_text: Bool,
-  assume_integers: Bool,
-) {
-  translation = in_style(format, style, assume_text, assume_integers) catch error {
-    check_blame(error, format, style)
+fn check_translation(format: Format, target: Style, assume_text: Bool, assume_integers: Bool) {
+  if format.pieces.first_where(piece => piece is :system_error(_)) is some(:system_error(offset)) {
+    error = TranslationError { placeholder: "%m", offset, feature: :conversion }
+    expect in_style(format, target, assume_text, assume_integers) fails error
+    return
+  }
+
+  translation = in_style(format, target, assume_text, assume_integers) catch error {
+    check_blame(error, format, target)
+    if target == :brace {
+      expect error == (first_refused_alone(format, assume_integers) else nul_refusal(format))
+    }
 
     // Nothing is refused that could have gone by way of brace style.
     in_brace = format.to_brace(assume_integers) catch _ { return }
-    expect in_style(in_brace, style, assume_text, assume_integers) fails TranslationError { .. }
+    expect in_style(in_brace, target, assume_text, assume_integers) fails TranslationError { .. }
     return
   }
 
-  expect translation.style == style
+  expect translation.style == target and translation.position_count() == format.position_count()
 
   // Brace style has no need to read the precision that the operator ignores in "%.*c".
-  drops_precision = style == :brace
+  drops_precision = (format.style, target) is (:operator, :brace)
     and format.placeholders()
       .any(each => each.conversion == :character and each.precision is some(:from_argument(_)))
-  expect drops_precision or outline(translation) == outline(format)
-  expect translation.position_count() == format.position_count()
-  if style == :operator {
-    expect translation.can_stand_in_for(format, must_use_all: true)
-  }
+  if drops_precision { return }
+  expect outline(translation) == outline(format)
+  check_types(translation, format, assume_text, assume_integers)
 }
 
-fn check_translation(source: Str, style: Style, assumes: Bool) {
+// If the string is valid, this checks its translation to each other style.
+fn check_translations(source: Str, style: Style, assume_text: Bool) {
   format = parse(source, style) catch _ { return }
-  if format.pieces.first_where(piece => piece is :system_error(_)) is some(:system_error(offset)) {
-    error = TranslationError { placeholder: "%m", offset, feature: :conversion }
-    expect format.to_brace(assumes) fails error
-    expect format.to_operator(assumes) fails error
-    return
-  }
-
-  for other in Style.all {
-    if (style == :operator) == (other == :operator) { continue }
+  for target in Style.all {
+    if target == style { continue }
     for assume_integers in [false, true] {
-      check_operator_translation(format, other, assumes, assume_integers)
+      check_translation(format, target, assume_text, assume_integers)
     }
   }
-
-  if style == :operator { return }
-  translation = (if style == :percent {
-    format.to_brace(assumes)
-  } else {
-    format.to_percent(assumes)
-  }) catch error {
-    check_blame(error, format, if style == :percent { :brace } else { :percent })
-    if style == :percent {
-      expect error == (first_refused_alone(format, assumes) else nul_refusal(format))
-    }
-
-    return
-  }
-
-  expect outline(translation) == outline(format)
-  check_types(translation, format, assumes)
 }
 
 test "a translation keeps the text and the arguments, or names a placeholder or a NUL" (
   picks: List<u8>,
   style: Style,
-  assumes: Bool,
+  assume_text: Bool,
 ) {
   for end in 0..=picks.size {
     for size in 1..=min(end, 5) {
-      check_translation(joined(picks[end - size..end]), style, assumes)
+      check_translations(joined(picks[end - size..end]), style, assume_text)
     }
   }
 }
@@ -269,10 +253,10 @@ const brace_options: List<Str> = [
 
 test "a translation of two brace-style placeholders asks for the right types" {
   (first, second) = each(("", ""), ("0", "0"), ("0", "1"), ("1", "0"), ("a", "a"), ("a", "b"))
-  assumes = each(false, true)
+  assume_text = each(false, true)
   for one in brace_options {
     for other in brace_options {
-      check_translation("\{{first}{one}} \{{second}{other}}", :brace, assumes)
+      check_translations("\{{first}{one}} \{{second}{other}}", :brace, assume_text)
     }
   }
 }
@@ -283,21 +267,21 @@ const percent_options: List<Str> = [
 
 test "a translation of two percent-style placeholders asks for the right types" {
   (first, second) = each(("", ""), ("1$", "1$"), ("2$", "1$"), ("3$", "2$"), ("(a)", "(a)"))
-  assumes = each(false, true)
+  assume_text = each(false, true)
   for one in percent_options {
     for other in percent_options {
-      check_translation("%{first}{one} %{second}{other}", :percent, assumes)
+      check_translations("%{first}{one} %{second}{other}", :percent, assume_text)
     }
   }
 }
 
-test "a translation of two operator-style placeholders keeps their arguments" {
+test "a translation of two operator-style placeholders asks for the right types" {
   (first, second) = each(("", ""), ("(a)", "(a)"), ("(a)", "(b)"))
-  assumes = each(false, true)
+  assume_text = each(false, true)
   options = ["s", "05s", "r", "ld", "+x", "c", ".*c", ".1f", "*d", "-*.*f", "+04.3d", ".2x"]
   for one in options {
     for other in options {
-      check_translation("%{first}{one} %{second}{other}", :operator, assumes)
+      check_translations("%{first}{one} %{second}{other}", :operator, assume_text)
     }
   }
 }
