@@ -24,6 +24,7 @@ pub fn parse_error(source: Str, style: Style) -> (Text, Int, Problem)? {
 
 pub fn problem(source: Str, style: Style) -> Problem? { (try parse_error(source, style)).2 }
 
+// Returns the reasons against the stand-in, and checks that `can_stand_in_for` agrees with them.
 pub fn mismatches(
   stand_in: Str,
   style: Style,
@@ -31,7 +32,10 @@ pub fn mismatches(
   original_style: Style,
   must_use_all: Bool = false,
 ) -> List<Mismatch> {
-  parse(stand_in, style).mismatches_with(parse(original, original_style), must_use_all)
+  (candidate, format) = (parse(stand_in, style), parse(original, original_style))
+  reasons = candidate.mismatches_with(format, must_use_all)
+  expect candidate.can_stand_in_for(format, must_use_all) == reasons.is_empty()
+  reasons
 }
 
 pub fn in_style(format: Format, target: Style, assume_text: Bool, assume_integers: Bool) -> Format {

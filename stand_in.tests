@@ -1,3 +1,5 @@
+// Tests how the rules' reasons are put together. Each rule has its own tests, beside its file.
+
 import ./helpers { mismatches }
 
 test "a percent-style stand-in's reasons come in a fixed order" {
@@ -28,28 +30,4 @@ test "a brace-style stand-in's reasons come in a fixed order" {
   expect mismatches(stand_in, :brace, original, :brace) == hazards
   expect mismatches(stand_in, :brace, original, :brace, must_use_all: true)
     == hazards + [:unused(:member(:name("u"), ".name")), :unused(:position(2))]
-}
-
-test "each new gap gets a reason, but only the first does if the original is in brace style" {
-  expect mismatches("%3$s", :percent, "%s %s %s", :percent)
-    == [:skipped(:position(0)), :skipped(:position(1))]
-  expect mismatches("%3$s", :percent, `{:s} {:s} {:s}`, :brace) == [:skipped(:position(0))]
-}
-
-test "a count that an operator stand-in leaves out gets one reason" {
-  expect mismatches("%s %s", :operator, "%s%n%n", :percent, must_use_all: each(false, true))
-    == [:unwritten(:position(1)), :unused(:position(2))]
-}
-
-test "a count that a percent-style stand-in leaves out gets a second reason if it has to use all" {
-  unwritten: List<Mismatch> = [:unwritten(:position(1)), :unwritten(:position(2))]
-  expect mismatches("%s", :percent, "%s%n%n", :percent) == unwritten
-  expect mismatches("%s", :percent, "%s%n%n", :percent, must_use_all: true)
-    == unwritten + [:unused(:position(1)), :unused(:position(2))]
-}
-
-test "the limit on widths and precisions is one for the whole string" {
-  expect mismatches("%2$2000d %1$2000s", :percent, "%s %.2000d", :percent) == []
-  expect mismatches("%2$3000d %1$3000s", :percent, "%s %.2000d", :percent)
-    == [:too_large(:position(1), 2000), :too_large(:position(0), 2000)]
 }
