@@ -1,11 +1,9 @@
 // Lets the scripts in test/ use the package. Each line of input is a style, a space and a format
-// string. Each line of output is a report on it, in JSON.
+// string. Each line of output is JSON, and the arguments say what it holds:
 //
-// A report translates brace style to percent style and the others to brace style, unless the
-// arguments are "to" and a style.
-//
-// With the argument "compare", the strings have to be valid, and each line of output lists the
-// indexes of those that can stand in for that one.
+//     read        A report on how the string is read.
+//     to STYLE    That report, with the string's translations to that style.
+//     compare     The indexes of the strings that can stand in for it. They all have to be valid.
 
 import fmtcheck { Format, Style }
 import io
@@ -31,22 +29,43 @@ fn translate(format: Format, target: Style, assumes: Bool) -> Text? {
   translation.source
 }
 
-fn report(source: Str, style: Style, target: Style) -> Report {
+fn report(source: Str, style: Style, target: Style?) -> Report {
   format = fmtcheck.parse(source, style) catch error {
     return Report { problem: "{error.problem}" }
   }
 
-  Report {
+  reading = Report {
     arguments: format.arguments.map((argument, expected) => ("{argument}", "{expected}")),
     stands_in_for_itself: format.can_stand_in_for(format),
-    translation: translate(format, target, assumes: false),
-    assumed_translation: translate(format, target, assumes: true),
   }
+
+  some(to) = target else {
+    // These aren't reported, but they test that no string that a script reads leads to a panic.
+    for other in Style.all {
+      for assumes in [false, true] { _ = translate(format, other, assumes) }
+    }
+
+    return reading
+  }
+
+  Report {
+    ..reading,
+    translation: translate(format, to, assumes: false),
+    assumed_translation: translate(format, to, assumes: true),
+  }
+}
+
+fn style_named(name: Str) -> Style {
+  Style.from_name(name) else panic("expected the name of a style")
 }
 
 fn read_line(line: Str) -> (Str, Style) {
   (name, some(source)) = line.cut(' ') else panic("expected a style and a string")
-  (source, Style.from_name(name) else panic("expected the name of a style"))
+  (source, style_named(name))
+}
+
+fn print_reports(strings: [(Str, Style)], target: Style?) {
+  for (source, style) in strings { Console.print(json.encode(report(source, style, target))) }
 }
 
 fn print_stand_ins(formats: [Format]) {
@@ -63,13 +82,10 @@ fn print_stand_ins(formats: [Format]) {
 fn main() {
   input = io.read_stdin().into_text() else panic("expected UTF-8")
   strings = input.lines().map(read_line)
-  if Env.args() is ["compare"] {
-    print_stand_ins(strings.map(((source, style)) => fmtcheck.parse(source, style)))
-  } else {
-    chosen = if Env.args() is ["to", name] { Style.from_name(name) } else { none }
-    for (source, style) in strings {
-      target = chosen else if style == :brace { Style.percent } else { Style.brace }
-      Console.print(json.encode(report(source, style, target)))
-    }
+  match Env.args() {
+    ["read"] => print_reports(strings, target: none)
+    ["to", name] => print_reports(strings, style_named(name))
+    ["compare"] => print_stand_ins(strings.map(((source, style)) => fmtcheck.parse(source, style)))
+    else => panic("expected read, to STYLE or compare")
   }
 }

@@ -19,15 +19,21 @@ driver = os.path.join(folder.name, "driver")
 subprocess.run(["stet", "build", "driver/main.stet", "-o", driver], check=True)
 
 
-def ask(strings, *arguments):
+def ask(strings, *arguments, timeout=None):
     """Returns the driver's answer for each pair of a style and a string."""
     lines = "".join(f"{style} {source}\n" for style, source in strings)
-    output = subprocess.run([driver, *arguments], input=lines, capture_output=True, encoding="utf-8", check=True)
+    output = subprocess.run([driver, *arguments], input=lines, capture_output=True, encoding="utf-8", check=True, timeout=timeout)
     return map(json.loads, output.stdout.splitlines())
 
 
-def reports(style, sources, to=None):
-    return zip(sources, ask([(style, source) for source in sources], *(["to", to] if to else [])), strict=True)
+def readings(style, sources):
+    """Pairs each string with a report on how it's read."""
+    return zip(sources, ask([(style, source) for source in sources], "read"), strict=True)
+
+
+def reports(style, sources, to):
+    """Pairs each string with a report that also has its translations to the style `to`."""
+    return zip(sources, ask([(style, source) for source in sources], "to", to), strict=True)
 
 
 def combinations(*parts):

@@ -11,7 +11,7 @@ import subprocess
 import sys
 import unicodedata
 
-from harness import BRACE_OPTIONS, combinations, libc, reports, run
+from harness import BRACE_OPTIONS, combinations, libc, readings, reports, run
 
 
 def can_format(source, value):
@@ -36,7 +36,7 @@ SAMPLES_OF = {
 def check_brace_types():
     sources = ["{:%s}" % options for options in BRACE_OPTIONS]
     sources += ["{!r:%s}" % options for options in BRACE_OPTIONS[::7]]
-    for source, report in reports("brace", sources):
+    for source, report in readings("brace", sources):
         expected = [] if report.get("problem") else SAMPLES_OF[report["arguments"][0][1]]
         assert expected == [value for value in SAMPLES if can_format(source, value)], source
     return len(sources)
@@ -54,7 +54,7 @@ def can_apply(source, values):
 
 def check_named_types():
     sources = combinations(["%(a)"], ["", *"-+ #0'"], ["", "9"], ["", ".3"], ["", "h", "l", "L", "ll", "z"], string.ascii_letters)
-    for source, report in reports("percent", sources):
+    for source, report in readings("percent", sources):
         expected = [] if report.get("problem") else SAMPLES_OF[report["arguments"][0][1]]
         assert expected == [value for value in SAMPLES if can_apply(source, {"a": value})], source
     return len(sources)
@@ -67,7 +67,7 @@ def check_operator_types():
         ["%", "%1$"], ["", *"-+ #0'"], ["", "9", "*", "*1$"], ["", ".", ".3", ".*"], ["", "h", "l", "L", "ll", "z"],
         string.ascii_letters,
     )
-    for source, report in reports("operator", sources):
+    for source, report in readings("operator", sources):
         amounts, kinds = (2,) * source.count("*"), [kind for _, kind in report["arguments"]]
         assert report.get("problem") or kinds[:-1] == ["an integer"] * len(amounts), source
         expected = [] if report.get("problem") else SAMPLES_OF[kinds[-1]]
@@ -79,7 +79,7 @@ def check_operator_syntax():
     rng = random.Random(1)
     parts = [*"%%%%%%()*.-0 1$'lhsdré\0", "%s", "%(a)", "%%"]
     sources = list({"".join(rng.choices(parts, k=rng.randint(1, 7))): 0 for _ in range(100_000)})
-    for source, report in reports("operator", sources):
+    for source, report in readings("operator", sources):
         is_named = any('"' in name for name, _ in report["arguments"])
         counts = [count for count in range(8) if can_apply(source, (1,) * count)]
         assert counts == ([] if report.get("problem") or is_named else [len(report["arguments"])]), source
@@ -121,7 +121,7 @@ def check_brace_syntax():
     rng = random.Random(1)
     parts = [*"{{{{}}}}:::!.[]01a<sdré", "{}", "{0}", "{a}", "{:"]
     sources = list({"".join(rng.choices(parts, k=rng.randint(1, 8))): 0 for _ in range(200_000)})
-    for source, report in reports("brace", sources):
+    for source, report in readings("brace", sources):
         # Python would paste in any text here, so the package refuses what Python might take.
         if report.get("problem") and re.search(r":.*\{", source):
             continue
@@ -139,7 +139,7 @@ def check_brace_fields():
     fields = names + [f"a.{name}" for name in numbers + names] + [f"a[{key}]" for key in dict.fromkeys(keys)]
     shapes = ["{@}", "{@!r:5}", "{b:{@}}", "{b:.{@}f}", "{b:{@}.{c[}]}}", "{b:{c[{]}.{@}}"]
     sources = [shape.replace("@", field) for shape in shapes for field in fields]
-    for source, report in reports("brace", sources):
+    for source, report in readings("brace", sources):
         assert is_valid_in_python(source) == (not report.get("problem")), source
     return len(sources)
 
@@ -160,13 +160,14 @@ def check_digits():
     twins = list(map(plain_twin, chars))
     shapes = ["{@}", "{a[0@]}", "{a:{@}}", "{:1@s}", "{:.@s}", "{" + "9" * 18 + "@@x}"]
     for shape in shapes:
-        of_twin = dict(reports("brace", [shape.replace("@", twin) for twin in "0123456789é"]))
-        for char, twin, (source, report) in zip(chars, twins, reports("brace", [shape.replace("@", char) for char in chars])):
+        of_twin = dict(reports("brace", [shape.replace("@", twin) for twin in "0123456789é"], to="percent"))
+        sources = [shape.replace("@", char) for char in chars]
+        for char, twin, (source, report) in zip(chars, twins, reports("brace", sources, to="percent")):
             assert str(report).replace(repr(char)[1:-1], twin) == str(of_twin[shape.replace("@", twin)]), ascii(source)
             assert is_valid_in_python(source) == (not report.get("problem")), ascii(source)
 
     # So a name is translated unless brace style would read it as a position.
-    for twin, (source, report) in zip(twins, reports("percent", [f"%({char})s" for char in chars])):
+    for twin, (source, report) in zip(twins, reports("percent", [f"%({char})s" for char in chars], to="brace")):
         assert bool(report.get("translation")) == (twin == "é"), ascii(source)
     return len(chars) * (len(shapes) + 1)
 
@@ -179,16 +180,16 @@ def check_nested_options():
         ["{:", "{0:", "{a!r:"], ["", ">", "*<", "+0"], ["", "9", "{@}", "{1@}", "{w.x[0]@}"], ["", ","],
         ["", ".3", ".{@}", ".{2@}", ".{p@}"], ["", *"dfs"], "}",
     )
-    bare = list(reports("brace", [shape.replace("@", "") for shape in shapes]))
+    bare = list(reports("brace", [shape.replace("@", "") for shape in shapes], to="percent"))
     for options in [":", ":d"]:
         sources = [shape.replace("@", options) for shape in shapes]
-        for (plain, expected), (source, report) in zip(bare, reports("brace", sources)):
+        for (plain, expected), (source, report) in zip(bare, reports("brace", sources, to="percent")):
             assert report == expected, source
             assert is_valid_in_python(source) == is_valid_in_python(plain), source
 
     others = combinations(":", [each for each in BRACE_OPTIONS if each not in ("", "d")])
     refused = combinations(["{0:{1", "{0:.{1"], others[::7] + combinations("!", "sra", ["", ":", ":d"]), ["}f}"])
-    for source, report in reports("brace", refused):
+    for source, report in readings("brace", refused):
         assert "nested placeholder" in report["problem"], source
     return 2 * len(shapes) + len(refused)
 
@@ -210,7 +211,7 @@ def check_printf_types():
     sources += combinations(["%1$", "%2$"], ["", "*3$"], "dfs", [" %2$s", " %1$d"])
     sources += combinations(["", "%m", "%%m"], singles, ["%m", "%m%s", "%%%m%m%*f"])
     sources += combinations(["%m%1$", "%2$"], ["", "*3$"], "dfs", ["%m %2$s", " %1$d%m"])
-    for source, report in reports("percent", sources):
+    for source, report in readings("percent", sources):
         if "already used" in (report.get("problem") or ""):
             continue
         found = (ctypes.c_int * 8)(*[-1] * 8)
@@ -258,7 +259,7 @@ def gcc_types(sources):
 def check_c_types():
     lengths = ["", "hh", "h", "l", "ll", "j", "z", "t", "L", "q", "hl", "lh", "hhh", "lll", "LL"]
     sources = combinations(["%"], lengths, string.ascii_letters)
-    for (source, report), wanted in zip(reports("percent", sources), gcc_types(sources), strict=True):
+    for (source, report), wanted in zip(readings("percent", sources), gcc_types(sources), strict=True):
         if source == "%m":  # It isn't ISO C, and gcc asks no type of it.
             assert not report.get("problem") and not report["arguments"] and wanted is None
             continue

@@ -120,7 +120,7 @@ def run_in_printf(source, call, original_report):
 
 
 def check_stand_ins():
-    valid = [(*string, report) for string, report in zip(STRINGS, ask(STRINGS), strict=True) if not report.get("problem")]
+    valid = [(*string, report) for string, report in zip(STRINGS, ask(STRINGS, "read"), strict=True) if not report.get("problem")]
     count = 0
     for original, accepted in zip(valid, ask([each[:2] for each in valid], "compare"), strict=True):
         if is_for_printf(*original[:2]) and positional_kinds(original[2]) is None:

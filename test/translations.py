@@ -6,7 +6,7 @@ import locale
 import os
 import subprocess
 
-from harness import BRACE_OPTIONS, combinations, folder, positional_kinds, reports, run, snprintf
+from harness import BRACE_OPTIONS, combinations, folder, positional_kinds, readings, reports, run, snprintf
 from samples import NAMES, escape, sample
 
 INTEGERS = [0, 7, 255, 123456789, -1, -40000]
@@ -61,11 +61,11 @@ def percent_placeholders(starts, letters):
     return combinations(starts, FLAGS, ["", "2", "9", "*"], PRECISIONS + [".*"], ["", "l"], letters)
 
 
-def check_to_brace():
+def check_percent_to_brace():
     sources = percent_placeholders(["%", "%'"], "diuoxXfFeEgGcs")
     sources += combinations(["%(a)"], FLAGS, ["", "2", "9"], PRECISIONS, "diuoxXfFeEgGcsra")
     count = 0
-    for source, report in reports("percent", sources):
+    for source, report in reports("percent", sources, to="brace"):
         if translation := report.get("assumed_translation"):
             count += 1
             strict = report.get("translation")
@@ -78,12 +78,12 @@ def check_to_brace():
     return count
 
 
-def check_to_percent():
+def check_brace_to_percent():
     options = BRACE_OPTIONS + [each.replace("9", "{}").replace("3", "{}") for each in BRACE_OPTIONS[::5]]
     sources = combinations(["{:", "{a:"], options, "}")
     sources += combinations(["{!", "{a!"], "sra", ":", TEXT_OPTIONS, "}")
     count, for_printf = 0, []
-    for source, report in reports("brace", sources):
+    for source, report in reports("brace", sources, to="percent"):
         strict, as_text = report.get("translation"), report.get("assumed_translation")
         count += as_text is not None
         if not source.startswith("{a"):
@@ -94,7 +94,7 @@ def check_to_percent():
         elif as_text:
             check_python_pair(as_text, source, TEXTS)
 
-    translations = reports("percent", [percent for percent, _ in for_printf])
+    translations = readings("percent", [percent for percent, _ in for_printf])
     for (percent, brace), (_, report) in zip(for_printf, translations):
         check_printf_pair(percent, brace, report)
     return count
@@ -105,7 +105,7 @@ def check_to_percent():
 def check_whole_pairs(pairs):
     """Each is a percent string, a brace string and their Arguments."""
     count = 0
-    for (percent, brace, arguments), (_, report) in zip(pairs, reports("percent", [pair[0] for pair in pairs])):
+    for (percent, brace, arguments), (_, report) in zip(pairs, readings("percent", [pair[0] for pair in pairs])):
         is_named = arguments.way == "named"
         kinds = None if is_named else positional_kinds(report)
         if not is_named and kinds is None:
@@ -118,14 +118,14 @@ def check_whole_pairs(pairs):
     return count
 
 
-def whole_samples(style):
+def whole_samples(style, to):
     samples = [sample(style) for _ in range(30_000)]
-    for (source, arguments), (_, report) in zip(samples, reports(style, [source for source, _ in samples])):
+    for (source, arguments), (_, report) in zip(samples, reports(style, [source for source, _ in samples], to)):
         yield source, arguments, report
 
 
 def check_whole_to_brace():
-    pairs = [(source, report.get("assumed_translation"), arguments) for source, arguments, report in whole_samples("percent")]
+    pairs = [(source, report.get("assumed_translation"), arguments) for source, arguments, report in whole_samples("percent", to="brace")]
     return check_whole_pairs([pair for pair in pairs if pair[1]])
 
 
@@ -139,7 +139,7 @@ def is_text_where_it_could_be(arguments, report):
 
 def check_whole_to_percent():
     pairs = []
-    for source, arguments, report in whole_samples("brace"):
+    for source, arguments, report in whole_samples("brace", to="percent"):
         strict, as_text = report.get("translation"), report.get("assumed_translation")
         if strict:
             pairs.append((strict, source, arguments))
@@ -161,7 +161,7 @@ def check_operator_pair(operator, brace, values):
 
 def check_operator_to_brace():
     count = 0
-    for source, report in reports("operator", percent_placeholders("%", "diuoxXfFeEgGcsra")):
+    for source, report in reports("operator", percent_placeholders("%", "diuoxXfFeEgGcsra"), to="brace"):
         strict, translation = report.get("translation"), report.get("assumed_translation")
         assert strict in (None, translation), source
         if translation:
@@ -174,7 +174,7 @@ def check_operator_to_brace():
 def check_brace_to_operator():
     """A string without names is translated just when it would be with one, and in the same way."""
     shapes = combinations(["{@:"], BRACE_OPTIONS, "}") + combinations(["{@!"], "sra", ":", TEXT_OPTIONS, "}")
-    named = reports("brace", [shape.replace("@", "a") for shape in shapes])
+    named = reports("brace", [shape.replace("@", "a") for shape in shapes], to="percent")
     unnamed = reports("brace", [shape.replace("@", "") for shape in shapes], to="operator")
     for (_, with_name), (source, report) in zip(named, unnamed):
         for key in ["translation", "assumed_translation"]:
@@ -199,7 +199,7 @@ def check_brace_to_operator():
 
 def check_operator_and_printf(pairs):
     """Each string has one placeholder, and reads its value after its width and precision."""
-    for (operator, percent), (_, report) in zip(pairs, reports("percent", [percent for _, percent in pairs])):
+    for (operator, percent), (_, report) in zip(pairs, readings("percent", [percent for _, percent in pairs])):
         kinds = positional_kinds(report)
         for call in itertools.product(*[AMOUNTS] * (len(kinds) - 1), printf_values(percent, kinds[-1])):
             assert snprintf(percent, call, kinds) == operator % call, (operator, percent, call)
@@ -250,7 +250,7 @@ def check_whole_with_operator():
             if strict or (assumed and (style != "brace" or is_text_where_it_could_be(arguments, report))):
                 pairs.append((source, report, arguments, strict or assumed))
 
-        for (source, report, arguments, _), (translation, its_report) in zip(pairs, reports(to, [pair[3] for pair in pairs])):
+        for (source, report, arguments, _), (translation, its_report) in zip(pairs, readings(to, [pair[3] for pair in pairs])):
             for values in [arguments.values() for _ in range(4)]:
                 expected = printed(style, source, report, arguments, values)
                 assert printed(to, translation, its_report, arguments, values) == expected, (source, translation, values)
@@ -289,7 +289,7 @@ def check_literal_text():
 
 def check_grouping():
     sources = combinations(["%'"], ["", "-"], ["", "+", " "], ["", "0"], ["", "15", "*"], ["", ".1"], ["", "l"], "diuxf")
-    translated = [(source, report) for source, report in reports("percent", sources) if report.get("translation")]
+    translated = [(source, report) for source, report in reports("percent", sources, to="brace") if report.get("translation")]
     os.environ["LOCPATH"] = folder.name
     for name, million in [("en_US", "1,000,000"), ("en_IN", "10,00,000"), ("de_DE", "1.000.000")]:
         subprocess.run(["localedef", "-i", name, "-f", "UTF-8", os.path.join(folder.name, name)], check=True)
@@ -303,8 +303,8 @@ def check_grouping():
 
 
 run(
-    (check_to_brace, 14_000),
-    (check_to_percent, 10_000),
+    (check_percent_to_brace, 14_000),
+    (check_brace_to_percent, 10_000),
     (check_whole_to_brace, 20_000),
     (check_whole_to_percent, 14_000),
     (check_operator_to_brace, 15_000),
