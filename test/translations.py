@@ -100,57 +100,6 @@ def check_brace_to_percent():
     return count
 
 
-# So does a string of several placeholders, which may share, reorder or nest their arguments.
-
-def check_whole_pairs(pairs):
-    """Each is a percent string, a brace string and their Arguments."""
-    count = 0
-    for (percent, brace, arguments), (_, report) in zip(pairs, readings("percent", [pair[0] for pair in pairs])):
-        is_named = arguments.way == "named"
-        kinds = None if is_named else positional_kinds(report)
-        if not is_named and kinds is None:
-            continue  # printf is undefined with a gap.
-        count += 1
-        for values in [arguments.values() for _ in range(4)]:
-            by_name = dict(zip(NAMES, values))
-            printed = percent % by_name if is_named else snprintf(percent, values, kinds)
-            assert printed == brace.format(*values, **by_name), (percent, brace, values)
-    return count
-
-
-def whole_samples(style, to):
-    samples = [sample(style) for _ in range(30_000)]
-    for (source, arguments), (_, report) in zip(samples, reports(style, [source for source, _ in samples], to)):
-        yield source, arguments, report
-
-
-def check_whole_to_brace():
-    pairs = [(source, report.get("assumed_translation"), arguments) for source, arguments, report in whole_samples("percent", to="brace")]
-    return check_whole_pairs([pair for pair in pairs if pair[1]])
-
-
-def is_text_where_it_could_be(arguments, report):
-    for name, kind in report["arguments"]:
-        index = NAMES.index(name.split('"')[1]) if arguments.way == "named" else int(name.split()[-1])
-        if kind.startswith(("anything", "text")) and arguments.roles[index] != "text":
-            return False
-    return True
-
-
-def check_whole_to_percent():
-    pairs = []
-    for source, arguments, report in whole_samples("brace", to="percent"):
-        strict, as_text = report.get("translation"), report.get("assumed_translation")
-        if strict:
-            pairs.append((strict, source, arguments))
-        if as_text not in (None, strict) and is_text_where_it_could_be(arguments, report):
-            pairs.append((as_text, source, arguments))
-
-    count = check_whole_pairs(pairs)
-    assert count == len(pairs), "a translation has a gap"
-    return count
-
-
 # Between operator and brace style no C value is involved, so every value of the type has to do.
 
 def check_operator_pair(operator, brace, values):
@@ -228,48 +177,62 @@ def check_operator_to_printf():
     return check_operator_and_printf(direct_translations("operator", sources, "percent"))
 
 
-# Whole strings are translated to and from operator style too.
+# A whole string prints the same too, though its placeholders may share, reorder or nest their arguments.
 
-def printed(style, source, report, arguments, values):
-    by_name = dict(zip(NAMES, values))
+# Each style, another to translate it to, and the least number of strings that have to be compared.
+WHOLE_STRINGS = [
+    ("percent", "brace", 20_000), ("brace", "percent", 14_000), ("operator", "brace", 15_000),
+    ("brace", "operator", 8000), ("percent", "operator", 17_000), ("operator", "percent", 15_000),
+]
+
+
+def printed(style, source, call, kinds):
+    """The call is a dict of names or a tuple of positions. Only printf needs the positions' kinds."""
+    has_names = isinstance(call, dict)
     if style == "brace":
-        return source.format(*values, **by_name)
-    if arguments.way == "named":
-        return source % by_name
-    values = tuple(values[:len(report["arguments"])])
-    return source % values if style == "operator" else snprintf(source, values, positional_kinds(report))
+        return source.format(**call) if has_names else source.format(*call)
+    return source % call if style == "operator" or has_names else snprintf(source, call, kinds)
 
 
-def check_whole_with_operator():
+def is_text_where_it_could_be(arguments, report):
+    for name, kind in report["arguments"]:
+        index = NAMES.index(name.split('"')[1]) if arguments.way == "named" else int(name.split()[-1])
+        if kind.startswith(("anything", "text")) and arguments.roles[index] != "text":
+            return False
+    return True
+
+
+def whole_translations(style, to):
+    """Yields a random string, its Arguments, its report and a translation that has to hold for their values."""
+    samples = [sample("brace" if style == "brace" else "percent") for _ in range(30_000)]
+    for (source, arguments), (_, report) in zip(samples, reports(style, [source for source, _ in samples], to)):
+        strict, assumed = report.get("translation"), report.get("assumed_translation")
+        if (style, to) == ("percent", "brace") and arguments.way == "numbered" and positional_kinds(report) is None:
+            continue  # printf is undefined with a gap.
+        if strict:
+            yield source, arguments, report, strict
+        if assumed not in (None, strict) and (style != "brace" or is_text_where_it_could_be(arguments, report)):
+            yield source, arguments, report, assumed
+
+
+def check_whole_strings():
     count = 0
-    for style, to in [("operator", "brace"), ("operator", "percent"), ("brace", "operator"), ("percent", "operator")]:
-        samples = [sample("brace" if style == "brace" else "percent") for _ in range(20_000)]
-        pairs = []
-        for (source, arguments), (_, report) in zip(samples, reports(style, [source for source, _ in samples], to)):
-            strict, assumed = report.get("translation"), report.get("assumed_translation")
-            if strict or (assumed and (style != "brace" or is_text_where_it_could_be(arguments, report))):
-                pairs.append((source, report, arguments, strict or assumed))
-
-        for (source, report, arguments, _), (translation, its_report) in zip(pairs, readings(to, [pair[3] for pair in pairs])):
+    for style, to, least in WHOLE_STRINGS:
+        cases = list(whole_translations(style, to))
+        for (source, arguments, report, _), (translation, its_report) in zip(cases, readings(to, [case[-1] for case in cases])):
+            is_named, kinds = arguments.way == "named", None
+            if "percent" in (style, to) and not is_named:
+                kinds = positional_kinds(report if style == "percent" else its_report)
+                assert kinds is not None, ("printf would meet a gap", source, translation)
             for values in [arguments.values() for _ in range(4)]:
-                expected = printed(style, source, report, arguments, values)
-                assert printed(to, translation, its_report, arguments, values) == expected, (source, translation, values)
-        assert len(pairs) >= 4000, (style, to, len(pairs))
-        count += len(pairs)
+                call = dict(zip(NAMES, values)) if is_named else tuple(values[:len(report["arguments"])])
+                assert printed(to, translation, call, kinds) == printed(style, source, call, kinds), (source, translation, call)
+        assert len(cases) >= least, (style, to, len(cases))
+        count += len(cases)
     return count
 
 
 # Whatever is in the literal text, a translation prints just what its original did.
-
-def printed_with_text(style, source):
-    """Each of the string's placeholders reads text, and it has at most one."""
-    if style == "brace":
-        return source.format("text", a="text")
-    if "%(a)" in source:
-        return source % {"a": "text"}
-    values = ("text",) * source.replace("%%", "").count("%")
-    return source % values if style == "operator" else snprintf(source, values, ["text"])
-
 
 def check_literal_text():
     characters = [chr(code) for code in range(128) if chr(code) not in "\r\n"] + ["é", "\U0010ffff"]
@@ -277,11 +240,12 @@ def check_literal_text():
     count = 0
     for style, to in itertools.permutations(["percent", "brace", "operator"], 2):
         escaped = [escape(text, style) for text in dict.fromkeys(texts)]
-        placeholders = ["", "{:s}", "{a}"] if style == "brace" else ["", "%s", "%(a)s"]
-        sources = combinations(escaped, placeholders) + combinations(placeholders[1:], escaped)
-        for source, translation in translations(style, sources, to):
-            assert printed_with_text(to, translation) == printed_with_text(style, source), (style, source, to)
-            count += 1
+        positional, named = ("{:s}", "{a}") if style == "brace" else ("%s", "%(a)s")
+        for placeholder, call in [("", ()), (positional, ("text",)), (named, {"a": "text"})]:
+            sources = [text + placeholder for text in escaped] + [placeholder + text for text in escaped if placeholder]
+            for source, translation in translations(style, sources, to):
+                assert printed(to, translation, call, ["text"]) == printed(style, source, call, ["text"]), (style, source, to)
+                count += 1
     return count
 
 
@@ -305,13 +269,11 @@ def check_grouping():
 run(
     (check_percent_to_brace, 14_000),
     (check_brace_to_percent, 10_000),
-    (check_whole_to_brace, 20_000),
-    (check_whole_to_percent, 14_000),
     (check_operator_to_brace, 15_000),
     (check_brace_to_operator, 5900),
     (check_printf_to_operator, 10_000),
     (check_operator_to_printf, 12_000),
-    (check_whole_with_operator, 40_000),
+    (check_whole_strings, 98_000),
     (check_literal_text, 5700),
     (check_grouping, 180),
 )
