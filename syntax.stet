@@ -2,6 +2,7 @@
 
 import ./types { Type }
 
+// How a string is written. Percent style is for `printf`, unless it has names.
 pub type Style = percent | brace | operator
 
 // What a string is given to: C's `printf`, or Python's % operator or str.format.
